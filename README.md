@@ -1,0 +1,3 @@
+# Tone Marks From Letters
+
+Builds Yoruba reading cards from your own family's mail.

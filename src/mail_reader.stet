@@ -1,0 +1,15 @@
+// Opens mail with Python's mailbox and email modules. mail_reader.py answers the port.
+import grants
+
+// A body that can't be decoded exactly is unreadable, since a repair could invent a spelling.
+pub type Body = text(Text) | unreadable(Text)
+
+// `date` is the day as the sender wrote it, in the form 2026-03-14.
+pub data Mail { sender: Text, date: Text?, subject: Text, body: Body }
+
+pub data CantOpen { reason: Text }
+
+pub port MailReader {
+  // The source is an mbox file, a Maildir, a single message or a folder of .eml files.
+  read(source: grants.Readable) readonly within forever -> ok(List<Mail>) | failed(CantOpen)
+}

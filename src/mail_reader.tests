@@ -1,0 +1,51 @@
+// These tests run the real Python on the files in testdata/.
+
+fn opened(source: grants.Readable) -> List<Mail> {
+  :ok(mail) = MailReader.read(source) else panic("the mail couldn't be opened")
+  mail
+}
+
+fn Mail.text(self) -> Text {
+  match @body {
+    :text(text) => text.trim()
+    :unreadable(reason) => "unreadable: {reason}"
+  }
+}
+
+test "an mbox file gives its messages in order" {
+  mail = opened(grants.readable("testdata/family.mbox"))
+  expect mail.map(each => each.subject) == ["Ìròyìn ilé", "Oko", "Weekend"]
+  expect mail[0].sender == "Màmá <mama@example.org>" and mail[0].date == "2026-03-14"
+  expect mail[0].text().starts_with("Ẹ kú àárọ̀")
+}
+
+test "a Maildir gives old and new messages, and a bad date is no date" {
+  mail = opened(grants.readable("testdata/maildir"))
+  expect mail.map(each => each.text()) == ["Baba", "Bàbá"]
+  expect mail[0].date is none
+}
+
+test "every way of sending a text gives the same text, without attachments" {
+  mail = opened(grants.readable("testdata/encodings"))
+  expect mail.size == 6 and mail[0].subject == "Ọkọ̀"
+  for each in mail { expect each.text() == "Ọkọ̀ ti dé." }
+}
+
+test "a file may hold a single message" {
+  expect opened(grants.readable("testdata/encodings/1-base64.eml")).size == 1
+}
+
+test "a damaged message isn't repaired, and doesn't hide the next one" {
+  expect opened(grants.readable("testdata/damaged.mbox")).map(each => each.text()) == [
+    "unreadable: its text isn't valid utf-8",
+    "unreadable: its character set, 'runes', is unknown",
+    "unreadable: its base64 is damaged",
+    "unreadable: its parts can't be found",
+    "Baba",
+  ]
+}
+
+test "what isn't mail is refused" {
+  expect MailReader.read(grants.readable("testdata/notes.txt")) is :failed(_)
+  expect MailReader.read(grants.readable("testdata/maildir/cur")) is :failed(_)
+}

@@ -1,0 +1,38 @@
+// These tests run the real main on a simulated machine, with the real Python reading testdata/.
+import server/scenarios { CommandResult, run_command }
+
+fn with_tool(scene: fn()) { scenarios.run(main, autostart: false, scene) }
+
+fn prints(text: Str) -> CommandResult { CommandResult { stdout: "{text}\n" } }
+
+fn refuses(reason: Str) -> CommandResult {
+  CommandResult { exit_code: 2, stderr: "tonemarks: {reason}\n" }
+}
+
+test "list numbers the messages through all of the sources" with scenarios {
+  with_tool(() => {
+    expect run_command("list testdata/family.mbox testdata/maildir") == prints("""
+      No.  Date        From                       Subject
+        1  2026-03-14  Màmá <mama@example.org>    Ìròyìn ilé
+        2  2026-04-02  Bàbá <baba@example.org>    Oko
+        3  2026-05-09  Tunde <tunde@example.org>  Weekend
+        4  -           mama@example.org           First
+        5  -           mama@example.org           Second
+      """)
+  })
+}
+
+test "unreadable messages are reported, and the rest are used" with scenarios {
+  with_tool(() => {
+    ran = run_command("list testdata/damaged.mbox")
+    expect ran.exit_code == 1 and ran.stdout.lines().size == 2 and ran.stderr.lines().size == 4
+    expect ran.stderr.contains("message 3 was left out, because its base64 is damaged")
+  })
+}
+
+test "a source that isn't mail stops the run" with scenarios {
+  with_tool(() => {
+    expect run_command("list testdata/family.mbox testdata/notes.txt")
+      == refuses("testdata/notes.txt: it isn't an mbox file or a message")
+  })
+}

@@ -1,0 +1,5 @@
+From: mama@example.org
+Subject: First
+Date: someday
+
+Baba
