@@ -36,3 +36,23 @@ test "a source that isn't mail stops the run" with scenarios {
       == refuses("testdata/notes.txt: it isn't an mbox file or a message")
   })
 }
+
+test "options select messages, which keep their numbers" with scenarios {
+  with_tool(() => {
+    expect run_command("list testdata/family.mbox --from baba --from tunde --pick 1-2")
+      == prints("""
+        No.  Date        From                     Subject
+          2  2026-04-02  Bàbá <baba@example.org>  Oko
+        """)
+    expect run_command("list testdata/damaged.mbox --pick 5").exit_code == 0
+  })
+}
+
+test "a selection that can't be met is refused" with scenarios {
+  with_tool(() => {
+    list = "list testdata/family.mbox"
+    expect run_command("{list} --subject taxes") == refuses("no messages were selected")
+    expect run_command("{list} --pick 2-4") == refuses("there's no message 4")
+    expect run_command("{list} --pick x") == refuses("--pick takes message numbers, such as 1,3-5")
+  })
+}

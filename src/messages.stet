@@ -1,23 +1,63 @@
-// Numbers the mail, and sets aside what can't be read.
+// Numbers the mail, and picks out the messages that the learner asked for.
+import text_search
 import ./mail_reader { Mail }
 
-// `number` counts from 1 through all of the supplied mail.
+// `number` counts from 1 through all of the supplied mail, so a selection doesn't change it.
 pub data Message { number: Int, sender: Text, date: Text?, subject: Text, body: Text }
 pub data Unreadable { number: Int, reason: Text }
 pub data Selected { messages: List<Message> = [], unreadable: List<Unreadable> = [] }
 
-pub fn select(all_mail: [Mail]) -> Selected {
-  var selected = Selected {}
+pub data NumberRange { first: Int, last: Int } where 1 <= first <= last
+
+// A message has to match one item of each list that isn't empty.
+pub data Selection {
+  senders: List<Text> = [],
+  subjects: List<Text> = [],
+  numbers: List<NumberRange> = [],
+}
+
+// Reads a list such as "1,3-5".
+pub fn parse_numbers(text: Str) -> List<NumberRange>? {
+  var ranges = List<NumberRange>()
+  for item in text.split(',') {
+    (from, to) = item.cut('-')
+    first = try from.trim().to_int()
+    last = try (to else from).trim().to_int()
+    if not (1 <= first <= last) { return none }
+    ranges.push(NumberRange { first, last })
+  }
+
+  ranges
+}
+
+// Ignores case and marks, which the learner may not be able to type.
+fn mentions_any(header: Str, wanted: [Text]) -> Bool {
+  wanted.is_empty() or wanted.any(part => text_search.fold(header).contains(text_search.fold(part)))
+}
+
+fn Selection.includes(self, number: Int, mail: Mail) -> Bool {
+  (@numbers.is_empty() or @numbers.any(range => range.first <= number <= range.last))
+    and mentions_any(mail.sender, @senders)
+    and mentions_any(mail.subject, @subjects)
+}
+
+// A message that was supplied twice is kept once, so that it isn't counted twice as evidence.
+pub fn select(all_mail: [Mail], selection: Selection) -> Selected {
+  var selected = Selected {}, seen = Set<Mail>()
   for at, mail in all_mail {
     number = at + 1
+    if not selection.includes(number, mail) { continue }
+
     match mail.body {
-      :text(body) => selected.messages.push(Message {
-        number,
-        sender: mail.sender,
-        date: mail.date,
-        subject: mail.subject,
-        body,
-      })
+      :text(body) => if seen.add(mail) {
+        selected.messages.push(Message {
+          number,
+          sender: mail.sender,
+          date: mail.date,
+          subject: mail.subject,
+          body,
+        })
+      }
       :unreadable(reason) => selected.unreadable.push(Unreadable { number, reason })
     }
   }

@@ -1,0 +1,27 @@
+fn mail(sender: Str, subject: Str) -> Mail { Mail { sender, date: none, subject, body: :text("") } }
+
+fn numbers(selection: Selection) -> List<Int> {
+  all_mail = [mail("Màmá", "Ilé"), mail("Bàbá", "Ilé"), mail("Màmá", "Oko"), mail("Màmá", "Ilé")]
+  select(all_mail, selection).messages.map(message => message.number)
+}
+
+fn ranges(text: Str) -> List<NumberRange> { parse_numbers(text) else panic("bad numbers") }
+
+test "a second copy of a message counts only if the first isn't selected" {
+  expect numbers(Selection {}) == [1, 2, 3]
+  expect numbers(Selection { numbers: ranges("2,4") }) == [2, 4]
+}
+
+test "senders and subjects match without case or marks" {
+  expect numbers(Selection { senders: ["mama"] }) == [1, 3]
+  expect numbers(Selection { senders: ["nobody", "BÀBÁ"] }) == [2]
+  expect numbers(Selection { subjects: ["ile"] }) == [1, 2]
+}
+
+test "a message has to pass every kind of filter" {
+  expect numbers(Selection { senders: ["mama"], subjects: ["ile"], numbers: ranges("2-4") }) == [4]
+}
+
+test "bad lists of numbers are refused" {
+  expect parse_numbers(each("", "0", "3-2", "1,", "-1", "1-", "1-2-3", "one")) is none
+}
