@@ -6,7 +6,9 @@ import email.policy
 import email.utils
 import mailbox
 import os
+import re
 from contextlib import closing
+from html.parser import HTMLParser
 
 from stet import Body, CantOpen, Mail
 
@@ -72,7 +74,7 @@ def parse(raw):
     try:
         message = message_from(raw)
         sender, date, subject = header(message, "from"), day_sent(message), header(message, "subject")
-        body = Body.text(own_text(message))
+        body = Body.text(visible_text(message))
     except Unreadable as error:
         body = Body.unreadable(str(error))
     except Exception as error:  # The email module raises many kinds on malformed mail.
@@ -94,21 +96,23 @@ def day_sent(message):
         return None
 
 
-def own_text(part):
+def visible_text(part):
     """Returns the text that a reader sees in `part`, without attachments."""
     if part.is_attachment():
         return ""
     if part.get_content_type() == "text/plain":
         return plain_text(part)
+    if part.get_content_type() == "text/html":
+        return html_text(part)
     if part.get_content_maintype() != "multipart":
         return ""
     if not part.is_multipart():
         raise Unreadable("its parts can't be found")
 
-    texts = filter(str.strip, map(own_text, part.iter_parts()))
     if part.get_content_subtype() == "alternative":
-        return next(texts, "")
-    return "\n\n".join(texts)
+        plain_first = sorted(part.iter_parts(), key=lambda each: each.get_content_type() != "text/plain")
+        return next(filter(str.strip, map(visible_text, plain_first)), "")
+    return "\n\n".join(filter(str.strip, map(visible_text, part.iter_parts())))
 
 
 def plain_text(part):
@@ -122,6 +126,49 @@ def plain_text(part):
         line[:-1] + joint if line.endswith(" ") and line != "-- " and line[0] != ">" else line + "\n"
         for line in text.split("\n")
     )
+
+
+def html_text(part):
+    parser = HtmlText()
+    parser.feed(decoded(part))
+    parser.close()
+    return "".join(parser.pieces)
+
+
+class HtmlText(HTMLParser):
+    """Turns HTML into plain text, in which a blockquote's lines begin with ">"."""
+
+    HIDDEN = {"script", "style", "title"}
+    BLOCKS = {"blockquote", "div", "h1", "h2", "h3", "h4", "h5", "h6", "hr", "li", "p", "pre", "td", "th"}
+
+    def __init__(self):
+        super().__init__()
+        self.pieces = []
+        self.is_hidden = False
+        self.quote_depth = 0
+
+    def handle_starttag(self, tag, attrs):
+        if tag in self.HIDDEN:
+            self.is_hidden = True
+        elif tag == "br":
+            self.pieces.append("\n")
+        elif tag in self.BLOCKS:
+            self.pieces.append("\n\n")
+        if tag == "blockquote":
+            self.quote_depth += 1
+
+    def handle_endtag(self, tag):
+        if tag in self.HIDDEN:
+            self.is_hidden = False
+        elif tag in self.BLOCKS:
+            self.pieces.append("\n\n")
+        if tag == "blockquote" and self.quote_depth > 0:
+            self.quote_depth -= 1
+
+    def handle_data(self, data):
+        if not self.is_hidden:
+            text = re.sub(r"\s+", " ", data)
+            self.pieces.append(f"> {text}\n" if self.quote_depth else text)
 
 
 def decoded(part):

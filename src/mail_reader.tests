@@ -27,7 +27,7 @@ test "a Maildir gives old and new messages, and a bad date is no date" {
 
 test "every way of sending a text gives the same text, without attachments" {
   mail = opened(grants.readable("testdata/encodings"))
-  expect mail.size == 6 and mail[0].subject == "Ọkọ̀"
+  expect mail.size == 7 and mail[0].subject == "Ọkọ̀"
   for each in mail { expect each.text() == "Ọkọ̀ ti dé." }
 }
 

@@ -1,8 +1,10 @@
 // Numbers the mail, and picks out the messages that the learner asked for.
 import text_search
 import ./mail_reader { Mail }
+import ./quoting
 
 // `number` counts from 1 through all of the supplied mail, so a selection doesn't change it.
+// `body` has only the sender's own words.
 pub data Message { number: Int, sender: Text, date: Text?, subject: Text, body: Text }
 pub data Unreadable { number: Int, reason: Text }
 pub data Selected { messages: List<Message> = [], unreadable: List<Unreadable> = [] }
@@ -49,7 +51,8 @@ pub fn select(all_mail: [Mail], selection: Selection) -> Selected {
     if not selection.includes(number, mail) { continue }
 
     match mail.body {
-      :text(body) => if seen.add(mail) {
+      :text(text) => if seen.add(mail) {
+        body = quoting.own_words(text)
         selected.messages.push(Message {
           number,
           sender: mail.sender,

@@ -1,3 +1,6 @@
+import grants
+import ./mail_reader { MailReader }
+
 fn mail(sender: Str, subject: Str) -> Mail { Mail { sender, date: none, subject, body: :text("") } }
 
 fn numbers(selection: Selection) -> List<Int> {
@@ -24,4 +27,11 @@ test "a message has to pass every kind of filter" {
 
 test "bad lists of numbers are refused" {
   expect parse_numbers(each("", "0", "3-2", "1,", "-1", "1-", "1-2-3", "one")) is none
+}
+
+test "a reply has its own words once, in plain text or in HTML" {
+  :ok(replies) = MailReader.read(grants.readable("testdata/replies.mbox")) else panic("no mail")
+  bodies =
+    select(replies, Selection {}).messages.map(message => message.body.words().list().join(" "))
+  expect bodies == ["Ọkọ̀ ni.", "Rárá, ọmọ mi. Ọkọ̀ ni."]
 }

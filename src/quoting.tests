@@ -1,0 +1,19 @@
+test "answers between quoted lines are kept" {
+  expect own_words("On Monday, Sam wrote:\n\n> Okò?\nRárá.\n > Ọkọ̀?\nBẹ́ẹ̀ni.")
+    == "\n\n\nRárá.\n\nBẹ́ẹ̀ni.\n"
+}
+
+test "an earlier message under a heading is dropped" {
+  heading = each(
+    "-----Original Message-----",
+    "---------- Forwarded message ---------",
+    "Begin forwarded message:",
+    "From: Sam\nSent: Monday",
+    "On Monday, Sam wrote:",
+  )
+  expect own_words("Rárá.\n{heading}\n\nOkò mi.") == "Rárá.\n"
+}
+
+test "a signature isn't a heading" {
+  expect own_words("From: Màmá\n\nÓ dàbọ̀.") == "From: Màmá\n\nÓ dàbọ̀.\n"
+}
