@@ -5,3 +5,4 @@ limits src/main.stet
   may read args
 
 foreign src/mail_reader sandboxed
+foreign src/marks sandboxed

@@ -1,0 +1,109 @@
+// Decides when two written words are the same spelling, and when they only share their letters.
+import unicode
+import ./marks { Letter, Marks }
+
+const dot_below = '\u{323}'
+const line_below = '\u{329}'
+
+// A word as somebody wrote it, such as "Ọkọ̀".
+// - `bare` is that without its marks: "Oko".
+// - `letters` is the key that all the spellings of a word share: "oko".
+// - `spelling` is the key that all the encodings and cases of one spelling share: "ọkọ̀".
+pub type Form {
+  pub readonly written: Text,
+  pub readonly bare: Text,
+  pub readonly letters: Text,
+  pub readonly spelling: Text,
+  pub readonly has_tone: Bool,
+  pub readonly is_yoruba: Bool,
+}
+
+pub fn Form.has_marks(self) -> Bool { @spelling != @letters }
+
+// A word that's all in capitals doesn't count, unless it's a single letter.
+pub fn Form.is_capitalized(self) -> Bool {
+  var rest = @bare[..]
+  rest.next_char() is some(first) and unicode.is_upper(first) and rest == unicode.lower(rest)
+}
+
+// Whether this could be `typed` with more marks. Someone who types "ọko" can't mean "òkò".
+pub fn Form.completes(self, typed: Form) -> Bool {
+  if @letters != typed.letters { return false }
+
+  var missing = typed.spelling[..]
+  for char in @spelling.chars {
+    var rest = missing
+    if rest.next_char() == char { missing = rest }
+  }
+
+  missing.is_empty()
+}
+
+// Grave, acute, circumflex, tilde, macron and caron.
+fn is_tone(mark: Char) -> Bool { mark is '\u{300}'..='\u{304}' | '\u{30c}' }
+
+pub fn is_apostrophe(char: Char) -> Bool { char is '\'' | '’' | 'ʼ' }
+
+// The order is kept, since grave then acute is a different tune from acute then grave.
+fn standard_marks(marks: [Char]) -> List<Char> {
+  var standard = List<Char>()
+  for mark in marks {
+    _ = standard.push_unique(if mark == line_below { dot_below } else { mark })
+  }
+
+  standard
+}
+
+// A Yoruba syllable is a nasal, or a vowel with at most one consonant before it. "gb" is one
+// consonant, and so is "sh", which people type for ṣ.
+fn has_yoruba_shape(letters: Str) -> Bool {
+  sounds = letters.replace("'", "").replace("gb", "b").replace("sh", "s")
+  for at, sound in sounds.bytes {
+    next = sounds.get(at + 1)
+    fits = match sound {
+      'a' | 'e' | 'i' | 'o' | 'u' | 'n' => true
+      'm' => next is not none or at == 0
+      'b' | 'd' | 'f' | 'g' | 'h' | 'j' | 'k' | 'l' | 'p' | 'r' | 's' | 't' | 'w' | 'y' =>
+        next is some('a' | 'e' | 'i' | 'o' | 'u')
+      else => false
+    }
+
+    if not fits { return false }
+  }
+
+  true
+}
+
+// Has Python separate the word, and checks that it neither lost nor added anything.
+fn separate(written: Str) -> List<Letter> {
+  var visible = "", rejoined = ""
+  for char in written.chars {
+    if not unicode.is_default_ignorable(char) { visible.push_char(char) }
+  }
+
+  parts = Marks.separate(visible)
+  for part in parts {
+    rejoined.push_char(part.base)
+    for mark in part.marks { rejoined.push_char(mark) }
+  }
+
+  if unicode.nfd(rejoined) != unicode.nfd(visible) {
+    panic("Python changed a word's letters or marks")
+  }
+
+  parts
+}
+
+pub fn Form.new(written: Str) -> Form {
+  var bare = "", letters = "", spelling = "", has_tone = false
+  for part in separate(written) {
+    base = if is_apostrophe(part.base) { '\'' } else { unicode.lower_char(part.base) }
+    bare.push_char(part.base)
+    letters.push_char(base)
+    spelling.push_char(base)
+    for mark in standard_marks(part.marks) { spelling.push_char(mark) }
+    if part.marks.any(is_tone) { has_tone = true }
+  }
+
+  Form { written, bare, letters, spelling, has_tone, is_yoruba: has_yoruba_shape(letters) }
+}

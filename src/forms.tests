@@ -1,0 +1,93 @@
+import sim
+import tasks
+
+test "tones and underdots keep spellings apart" {
+  forms = ["oko", "ọkọ", "ọkọ̀", "ọkọ́", "òkò", "okó"].map(word => Form(word))
+  expect Set.of(forms.map(form => form.spelling)).size == 6
+  expect forms.all(form => form.letters == "oko")
+  expect forms.map(form => form.has_tone) == [false, false, true, true, true, true]
+  expect Form("a\u{300}\u{301}").spelling != Form("a\u{301}\u{300}").spelling
+}
+
+test "every encoding of the same marks is one spelling" {
+  written = each(
+    "\u{1ecd}k\u{1ecd}\u{300}",                // composed
+    "o\u{323}ko\u{323}\u{300}",                // decomposed
+    "\u{1ecd}k\u{f2}\u{323}",                  // the tone first
+    "o\u{329}k\u{f2}\u{329}",                  // lines below
+    "\u{1ecd}k\u{1ecd}\u{340}",                // the deprecated tone mark
+    "\u{1ecd}\u{323}k\u{1ecd}\u{300}\u{300}",  // keys pressed twice
+    "\u{1ecd}\u{ad}k\u{f2}\u{34f}\u{323}",     // invisible characters
+    "\u{1ecc}K\u{1ecc}\u{300}",                // capitals
+  )
+  expect Form(written).spelling == "o\u{323}ko\u{323}\u{300}"
+}
+
+table Base | text: Str {
+  e        | "e"
+  o        | "o"
+  s        | "s"
+  n        | "n"
+}
+
+table Tone | mark: Str {
+  mid      | ""
+  low      | "\u{300}"
+  high     | "\u{301}"
+  level    | "\u{304}"
+}
+
+data Sound { base: Base, tone: Tone, has_dot: Bool }
+data Typing { is_composed: Bool, is_tone_first: Bool, uses_line: Bool }
+
+fn typed(sounds: [Sound], typing: Typing) -> Text {
+  var text = ""
+  for sound in sounds {
+    dot = if not sound.has_dot { "" } else if typing.uses_line { "\u{329}" } else { "\u{323}" }
+    text.add(sound.base.text)
+    text.add(if typing.is_tone_first { sound.tone.mark + dot } else { dot + sound.tone.mark })
+  }
+
+  if typing.is_composed { unicode.nfc(text) } else { text }
+}
+
+test "two words have one spelling exactly if they sound the same" (
+  before: List<Sound>,
+  a: Sound,
+  b: Sound,
+  one: Typing,
+  other: Typing,
+) {
+  first = Form(typed(before + [a], one))
+  expect Form(typed(before + [a], other)).spelling == first.spelling
+
+  second = Form(typed(before + [b], other))
+  expect (first.spelling == second.spelling) == (a == b)
+  expect (first.letters == second.letters) == (a.base == b.base)
+}
+
+test "a bare word keeps its case and its apostrophe" {
+  expect Form("L’Ọ́run").bare == "L’Orun" and Form("L’Ọ́run").letters == "l'orun"
+}
+
+test "a spelling completes a word if it has all of the marks that were typed" {
+  expect Form("ọkọ̀").completes(Form(each("oko", "ọko", "ọkọ", "okò", "Ọkọ̀")))
+  expect not Form("ọkọ̀").completes(Form(each("òko", "ọkọ́", "ko", "okoo")))
+  expect not Form("ọko").completes(Form("okọ"))
+}
+
+test "most English words don't have a Yoruba shape" {
+  expect Form(each("gbogbo", "ń", "ǹkan", "n'ílé", "òrom̀bó", "sho", "Ìbàdàn")).is_yoruba
+  expect not Form(each("the", "café", "Sam", "is", "don't", "ok\u{fffd}")).is_yoruba
+}
+
+test "any text can be separated" (text: Text) { expect Form(text).written == text }
+
+test "an answer from Python that drops a mark is caught" {
+  sim.allow_panics(1)
+  Marks.separate.answer_next([Letter { base: 'o', marks: [] }])
+  expect tasks.isolated(() => Form("ó").has_tone) fails tasks.StopReport { .. }
+}
+
+expect Form("Ìbàdàn").is_capitalized() and not Form("ilé").is_capitalized()
+expect not Form("ILÉ").is_capitalized()
