@@ -19,7 +19,7 @@ data Options {
 }
 
 type Command =
-  | list(mail: Sources)  // number the messages
+  | list(mail: Sources)  // number the messages, and count their Yoruba sentences
 
 type Sources = List<cli.File> where it.size > 0
 

@@ -12,12 +12,12 @@ fn refuses(reason: Str) -> CommandResult {
 test "list numbers the messages through all of the sources" with scenarios {
   with_tool(() => {
     expect run_command("list testdata/family.mbox testdata/maildir") == prints("""
-      No.  Date        From                       Subject
-        1  2026-03-14  Màmá <mama@example.org>    Ìròyìn ilé
-        2  2026-04-02  Bàbá <baba@example.org>    Oko
-        3  2026-05-09  Tunde <tunde@example.org>  Weekend
-        4  -           mama@example.org           First
-        5  -           mama@example.org           Second
+      No.  Marked  Unmarked  Date        From                       Subject
+        1       5         0  2026-03-14  Màmá <mama@example.org>    Ìròyìn ilé
+        2       4         0  2026-04-02  Bàbá <baba@example.org>    Oko
+        3       0         3  2026-05-09  Tunde <tunde@example.org>  Weekend
+        4       0         1  -           mama@example.org           First
+        5       0         1  -           mama@example.org           Second
       """)
   })
 }
@@ -41,8 +41,8 @@ test "options select messages, which keep their numbers" with scenarios {
   with_tool(() => {
     expect run_command("list testdata/family.mbox --from baba --from tunde --pick 1-2")
       == prints("""
-        No.  Date        From                     Subject
-          2  2026-04-02  Bàbá <baba@example.org>  Oko
+        No.  Marked  Unmarked  Date        From                     Subject
+          2       4         0  2026-04-02  Bàbá <baba@example.org>  Oko
         """)
     expect run_command("list testdata/damaged.mbox --pick 5").exit_code == 0
   })

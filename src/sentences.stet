@@ -1,0 +1,115 @@
+// Tells the sentences that were written with their marks from those that weren't.
+//
+// The middle tone has no mark, so a word alone can't say: "oko" is "farm" from a writer who uses
+// marks, and any of several words from one who doesn't.
+import ./forms { Form }
+import ./messages { Message }
+import ./splitting
+
+pub type Kind = marked | unmarked | not_yoruba
+
+// `start` is a byte offset in the sentence's text.
+pub data Word { start: Size, form: Frozen<Form> }
+
+pub fn Word.end(self) -> Int { @start + @form.written.size }
+
+pub type Sentence {
+  pub readonly message: Frozen<Message>,
+  pub readonly text: Text,
+  pub readonly words: List<Word>,
+  pub readonly kind: Kind,
+}
+
+// Whether the word shows how the family spells it.
+pub fn Sentence.attests(self, form: Form) -> Bool {
+  form.has_tone or (@kind is :marked and form.is_yoruba)
+}
+
+// Whether the writer may have left out some of the word's marks.
+pub fn Sentence.leaves_open(self, form: Form) -> Bool { @kind is :unmarked and not form.has_tone }
+
+// Common English words that have the shape of Yoruba ones.
+const english_words: Set<Text> = Set.of([
+  "again", "been", "before", "done", "fine", "gone", "here", "home", "hope", "house", "like",
+  "made", "make", "name", "safe", "see", "some", "soon", "take", "time", "too", "use", "you",
+])
+
+// Counts words, apart from names, which people mark even in mail that has no other marks.
+data Census { words: Int = 0, yoruba: Int = 0, marked: Int = 0, has_tone: Bool = false }
+
+fn Census.of(words: [Word]) -> Census {
+  var census = Census {}
+  for at, word in words {
+    form = word.form
+    if at > 0 and form.is_capitalized() { continue }
+
+    census.words += 1
+    if not form.is_yoruba or english_words.has(form.spelling) { continue }
+
+    census.yoruba += 1
+    if form.has_marks() { census.marked += 1 }
+
+    // The first word may be a name too, so its tone isn't enough.
+    if form.has_tone and not form.is_capitalized() { census.has_tone = true }
+  }
+
+  census
+}
+
+fn Census.add(edit self, other: Census) {
+  @words += other.words
+  @yoruba += other.yoruba
+  @marked += other.marked
+  if other.has_tone { @has_tone = true }
+}
+
+fn Census.is_yoruba(self) -> Bool { @yoruba * 2 > @words }
+fn Census.is_marked(self) -> Bool { @has_tone and @marked * 2 >= @yoruba }
+
+// A sentence that's mostly in the middle tone has few marks, so the rest of its message may vouch
+// for it.
+fn kind_of(sentence: Census, message: Census) -> Kind {
+  if not sentence.is_yoruba() { return :not_yoruba }
+  if sentence.is_marked() or (message.is_marked() and sentence.marked > 0) { return :marked }
+  :unmarked
+}
+
+// Makes sentences, and remembers each written word so that Python is asked about it only once.
+pub type Analyzer { forms: Map<Text, Frozen<Form>> = Map() }
+
+pub fn Analyzer.new() -> Analyzer { Analyzer {} }
+
+fn Analyzer.words(edit self, text: Str) -> List<Word> {
+  var words = List<Word>()
+  for span in splitting.words(text) {
+    written = text[span.start..span.end]
+    form = @forms.get_or_insert_by(written, () => Frozen.of(Form(written)))
+    words.push(Word { start: span.start, form })
+  }
+
+  words
+}
+
+pub fn Analyzer.sentences(edit self, message: Frozen<Message>) -> List<Frozen<Sentence>> {
+  var drafts = List<(Text, List<Word>)>(), whole = Census {}
+  for text in splitting.sentences(message.body) {
+    words = @words(text)
+    census = Census.of(words)
+    if census.is_yoruba() { whole.add(census) }
+    drafts.push((text, words))
+  }
+
+  var sentences = List<Frozen<Sentence>>()
+  for (text, words) in take drafts {
+    kind = kind_of(Census.of(words), whole)
+    sentences.push(Frozen.of(Sentence { message, text, words, kind }))
+  }
+
+  sentences
+}
+
+pub fn of_messages(messages: [Message]) -> List<Frozen<Sentence>> {
+  var analyzer = Analyzer(), sentences = List<Frozen<Sentence>>()
+  for message in messages { sentences.append(analyzer.sentences(Frozen.of(message))) }
+  sentences
+}

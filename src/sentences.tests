@@ -1,0 +1,32 @@
+import ./samples
+
+fn kinds(body: Str) -> List<Kind> { samples.mail([body]).map(sentence => sentence.kind) }
+
+fn attested(body: Str) -> List<Text> {
+  sentence = samples.mail([body])[0]
+  sentence.words.filter(word => sentence.attests(word.form)).map(word => word.form.written)
+}
+
+test "one message can have each kind of sentence" {
+  expect kinds("Mo lọ sí oko. Mo lo si oko. See you soon. What a nice café. 12.")
+    == [:marked, :unmarked, :not_yoruba, :not_yoruba, :not_yoruba]
+}
+
+test "marked names don't make a sentence marked" {
+  expect kinds(each("Odabo, Adébáyọ̀ Ọláìyá", "Adébáyọ̀ nko?")) == [:unmarked]
+}
+
+test "underdots alone, or a stray tone, don't make a sentence marked" {
+  expect kinds(each("Ọkọ mi ti lọ ṣiṣẹ.", "Mo fe ra ọkọ̀ kan.")) == [:unmarked]
+}
+
+test "a marked message vouches for a sentence with few marks, but not for one with none" {
+  expect kinds("Ẹ kú àárọ̀, ṣé ẹ wà dáadáa? Ọkọ mi ti jade. Mo ra oko.")
+    == [:marked, :marked, :unmarked]
+}
+
+test "a word without a tone is a spelling only in a marked sentence" {
+  expect attested("Mo lọ sí oko pẹ̀lú Sam.") == ["Mo", "lọ", "sí", "oko", "pẹ̀lú"]
+  expect attested("Mo lọ si oko pelu Adébáyọ̀.") == ["Adébáyọ̀"]
+  expect attested("The word for car is ọkọ̀, not oko.") == ["ọkọ̀"]
+}
