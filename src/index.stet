@@ -1,0 +1,113 @@
+// Indexes the spellings in the mail with their neighboring words, and ranks them for another word.
+import ./forms { Form }
+import ./sentences { Sentence, Word }
+
+// A place where the family spelled a word out. Suggestions and cards hold one of these, and have no
+// text of their own.
+pub type Sighting { pub readonly sentence: Frozen<Sentence>, pub readonly at: Size }
+
+pub fn Sighting.of(sentence: Frozen<Sentence>, at: Size) -> Sighting? {
+  word = try sentence.words.get(at)
+  if sentence.attests(word.form) { Sighting { sentence, at } } else { none }
+}
+
+pub fn Sighting.form(self) -> read Form { @sentence.words[@at].form.value }
+
+// The letters of the words on either side. Their marks are ignored, since unmarked mail has none.
+pub data Neighbors { previous: Text? = none, next: Text? = none }
+
+pub fn Neighbors.of(words: [Word], at: Size) -> Neighbors {
+  Neighbors { previous: words.get(at - 1)?.form.letters, next: words.get(at + 1)?.form.letters }
+}
+
+pub type Context = between(Text, Text) | after(Text) | before(Text)
+
+// The most telling comes first.
+fn Neighbors.contexts(self) -> List<Context> {
+  var contexts = List<Context>()
+  if @previous is some(previous) and @next is some(next) { contexts.push(:between(previous, next)) }
+  if @previous is some(previous) { contexts.push(:after(previous)) }
+  if @next is some(next) { contexts.push(:before(next)) }
+  contexts
+}
+
+// How often a spelling was written: between both of a word's neighbors, after the previous one,
+// before the next one, and anywhere.
+pub data Support { between: Int = 0, after: Int = 0, before: Int = 0, total: Int }
+
+// Higher is likelier. Neighbors always outweigh how common a spelling is.
+pub fn Support.rank(self) -> (Int, Bool, Int, Int) {
+  (@between, @after > 0 and @before > 0, @after + @before, @total)
+}
+
+// `context` is what the example has in common with the word that was asked about.
+pub data Suggestion { example: Sighting, context: Context?, support: Support }
+
+data Tally { first: Sighting, count: Int }
+
+type Spelling { first: Sighting, total: Int = 0, tallies: Map<Context, Tally> = Map() }
+
+fn Spelling.add(edit self, sighting: Sighting) {
+  @total += 1
+  for context in Neighbors.of(sighting.sentence.words, sighting.at).contexts() {
+    @tallies.get_or_insert(context, Tally { first: sighting, count: 0 }).count += 1
+  }
+}
+
+fn Spelling.suggestion(self, neighbors: Neighbors) -> Suggestion {
+  var best = Suggestion { example: @first, context: none, support: Support { total: @total } }
+  for context in neighbors.contexts() {
+    tally = @tallies.get(context) else continue
+    match context {
+      :between(_, _) => best.support.between = tally.count
+      :after(_) => best.support.after = tally.count
+      :before(_) => best.support.before = tally.count
+    }
+
+    if best.context is none {
+      best.example = tally.first
+      best.context = context
+    }
+  }
+
+  best
+}
+
+pub type Index { by_letters: Map<Text, List<Spelling>> = Map() }
+
+fn Index.add(edit self, sighting: Sighting) {
+  form = sighting.form()
+  edit spellings = @by_letters.get_or_insert(form.letters, [])
+  if spellings.find_where(each => each.first.form().spelling == form.spelling) is some(at) {
+    spellings[at].add(sighting)
+  } else {
+    var spelling = Spelling { first: sighting }
+    spelling.add(sighting)
+    spellings.push(spelling)
+  }
+}
+
+pub fn Index.of(sentences: [Frozen<Sentence>]) -> Index {
+  var index = Index {}
+  for sentence in sentences {
+    for at in 0..sentence.words.size {
+      if Sighting.of(sentence, at) is some(sighting) { index.add(sighting) }
+    }
+  }
+
+  index
+}
+
+// Returns each spelling that `typed` might stand for, the likeliest first. Ties keep the order of
+// the mail.
+pub fn Index.suggest(self, typed: Form, neighbors: Neighbors) -> List<Suggestion> {
+  spellings = @by_letters.get(typed.letters) else return []
+  var suggestions = spellings.filter_map(each => if each.first.form().completes(typed) {
+    each.suggestion(neighbors)
+  } else {
+    none
+  })
+
+  suggestions.sort_with((a, b) => a.support.rank() > b.support.rank())
+  suggestions
+}
