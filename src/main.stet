@@ -5,9 +5,12 @@ import cli
 import grants
 import io
 import system
+import ./index { Index }
 import ./mail_reader { Mail, MailReader }
-import ./messages { Selected, Selection }
+import ./messages { Message, Selected, Selection }
+import ./readings
 import ./report
+import ./sentences
 
 // Builds Yoruba reading cards from your family's mail. MAIL is an mbox file, a Maildir, a single
 // message or a folder of .eml files.
@@ -19,7 +22,15 @@ data Options {
 }
 
 type Command =
-  | list(mail: Sources)  // number the messages, and count their Yoruba sentences
+  | list(mail: Sources)                  // number the messages, and count their Yoruba sentences
+  | read(mail: Sources, Read)            // show what each unmarked word might stand for
+  | lookup(phrase: Text, mail: Sources)  // do the same for a word or a phrase that you type
+
+data Read {
+  message: Int?,  // read only this message, with the spellings from all that are selected
+}
+
+Read is cli.Cli { message as "-m --message NUMBER" }
 
 type Sources = List<cli.File> where it.size > 0
 
@@ -28,6 +39,12 @@ Options is cli.Cli {
   subjects as "--subject TEXT",
   pick as "--pick NUMBERS",
   command as "COMMAND"
+}
+
+fn Command.sources(self) -> [cli.File] {
+  match self {
+    :list(sources) | :read(sources, _) | :lookup(_, sources) => sources
+  }
 }
 
 type Refusal { reason: Text }
@@ -47,7 +64,7 @@ fn read_mail(sources: [cli.File]) -> List<Mail> {
   mail
 }
 
-fn select_messages(options: Options, sources: [cli.File]) -> Selected {
+fn select_messages(options: Options) -> Selected {
   var selection = Selection { senders: options.senders, subjects: options.subjects }
   for text in options.pick {
     ranges = messages.parse_numbers(text)
@@ -55,7 +72,7 @@ fn select_messages(options: Options, sources: [cli.File]) -> Selected {
     selection.numbers.extend(ranges)
   }
 
-  mail = read_mail(sources)
+  mail = read_mail(options.command.sources())
   if selection.numbers.first_where(range => range.last > mail.size) is some(range) {
     fail Refusal { reason: "there's no message {range.last}" }
   }
@@ -68,20 +85,41 @@ fn select_messages(options: Options, sources: [cli.File]) -> Selected {
   selected
 }
 
+fn print_readings(messages: [Message], only: Int?, add: fn([u8]) fails io.Error) {
+  if only is some(number) and not messages.any(message => message.number == number) {
+    fail Refusal { reason: "message {number} isn't among those that were selected and readable" }
+  }
+
+  all = sentences.of_messages(messages)
+  wanted = all.filter(sentence => only is none or sentence.message.number == only)
+  report.annotate(Index.of(all), wanted, add)
+}
+
+fn print_results(command: Command, messages: [Message], add: fn([u8]) fails io.Error) {
+  match command {
+    :list(_) => add(report.listing(messages))
+    :read(_, options) => print_readings(messages, options.message, add)
+    :lookup(phrase, _) => {
+      found = readings.of_phrase(Index.of(sentences.of_messages(messages)), phrase)
+      if found.is_empty() { fail Refusal { reason: "the phrase has no words in it" } }
+      add(report.possibilities(found))
+    }
+  }
+}
+
 fn complain(exit_code: u8, message: Str) -> u8 {
   io.report(exit_code, "tonemarks: {system.unquoted_line(message)}")
 }
 
 fn run(options: Options) -> u8 {
-  :list(sources) = options.command
-  selected = select_messages(options, sources)
-  io.with_stdout(add => add(report.listing(selected.messages))) catch e {
-    return complain(3, "the output is incomplete: {e}")
-  }
-
+  selected = select_messages(options)
   var exit_code: u8 = 0
   for skipped in selected.unreadable {
     exit_code = complain(1, "message {skipped.number} was left out, because {skipped.reason}")
+  }
+
+  io.with_stdout(add => print_results(options.command, selected.messages, add)) catch io.Error(e) {
+    return complain(3, "the output is incomplete: {e}")
   }
 
   exit_code

@@ -56,3 +56,53 @@ test "a selection that can't be met is refused" with scenarios {
     expect run_command("{list} --pick x") == refuses("--pick takes message numbers, such as 1,3-5")
   })
 }
+
+test "lookup ranks spellings, and shows a sentence for each" with scenarios {
+  with_tool(() => {
+    expect run_command("lookup 'fi oko yen' testdata/family.mbox") == prints("""
+        fi
+          1. fi  (seen 1 time, 1 before oko)
+             Mo fi ọkọ́ ṣiṣẹ́ títí di alẹ́. [message 2]
+        oko
+          1. ọkọ́  (seen 1 time, 1 after fi)
+             Mo fi ọkọ́ ṣiṣẹ́ títí di alẹ́. [message 2]
+          2. ọkọ̀  (seen 2 times)
+             Bàbá ra ọkọ̀ tuntun ní Ìbàdàn. [message 1]
+          3. oko  (seen 2 times)
+             Ó máa wa ọkọ̀ náà lọ sí oko ní ọ̀la. [message 1]
+          4. Ọkọ  (seen 1 time)
+             Ọkọ Bísí ti dé láti Èkó. [message 1]
+        yen: no spelling in the marked mail
+      """)
+    expect run_command("lookup ... testdata/family.mbox")
+      == refuses("the phrase has no words in it")
+  })
+}
+
+test "a message that isn't selected gives no spellings" with scenarios {
+  with_tool(() => {
+    expect run_command("lookup owo testdata/family.mbox --from mama")
+      == prints("  owo: no spelling in the marked mail")
+  })
+}
+
+test "read goes through the unmarked sentences" with scenarios {
+  with_tool(() => {
+    read = "read testdata/family.mbox testdata/maildir"
+    expect run_command(read).stdout.lines().filter(line => line.size > 0 and line[0] != ' ') == [
+      "Baba ti ra oko tuntun. [message 3]",
+      "A maa lo si oko ni ola. [message 3]",
+      "Mu owo wa fun iyawo mi. [message 3]",
+      "Baba [message 4]",
+    ]
+    expect run_command("{read} --message 4") == prints("""
+      Baba [message 4]
+        Baba
+          1. Bàbá  (seen 2 times)
+             Bàbá ra ọkọ̀ tuntun ní Ìbàdàn. [message 1]
+      """)
+    expect run_command("{read} -m 1") == prints("There are no unmarked Yoruba sentences to read.")
+    expect run_command("{read} -m 3 --pick 1")
+      == refuses("message 3 isn't among those that were selected and readable")
+  })
+}

@@ -1,7 +1,15 @@
 // Lays out what the commands print.
+import printf
 import unicode
+import ./index { Index, Suggestion }
 import ./messages { Message }
-import ./sentences { Analyzer }
+import ./readings { Reading }
+import ./sentences { Analyzer, Sentence }
+
+// Anyone can send mail, so none of its control characters may reach the terminal.
+fn line(text: Str) -> Text { printf.replace_control_chars(text) + "\n" }
+
+fn quotation(sentence: Sentence) -> Text { "{sentence.text} [message {sentence.message.number}]" }
 
 pub fn listing(messages: [Message]) -> Text {
   var analyzer = Analyzer()
@@ -19,4 +27,53 @@ pub fn listing(messages: [Message]) -> Text {
   }
 
   unicode.format_table(rows, [:right, :right, :right])
+}
+
+fn evidence(suggestion: Suggestion) -> Text {
+  support = suggestion.support
+  seen = "seen {support.total.with_noun("time", "times")}"
+  match suggestion.context {
+    none => seen
+    some(:between(previous, next)) => "{seen}, {support.between} between {previous} and {next}"
+    some(:after(previous)) => "{seen}, {support.after} after {previous}"
+    some(:before(next)) => "{seen}, {support.before} before {next}"
+  }
+}
+
+// This is the only place that prints a suggested spelling, so each comes with its sentence.
+fn suggestion_lines(suggestions: [Suggestion]) -> Text {
+  var text = ""
+  for at, suggestion in suggestions {
+    example = suggestion.example
+    text.add(line("    {at + 1}. {example.form().written}  ({evidence(suggestion)})"))
+    text.add(line("       {quotation(example.sentence)}"))
+  }
+
+  text
+}
+
+pub fn possibilities(readings: [Reading]) -> Text {
+  var text = ""
+  for reading in readings {
+    note = if reading.suggestions.is_empty() { ": no spelling in the marked mail" } else { "" }
+    text.add(line("  {reading.form.written}{note}"))
+    text.add(suggestion_lines(reading.suggestions))
+  }
+
+  text
+}
+
+// This can be many times as long as the mail, so it's passed on a sentence at a time.
+pub fn annotate<E>(index: Index, sentences: [Frozen<Sentence>], add: fn([u8]) fails E) {
+  var is_first = true
+  for sentence in sentences {
+    found = readings.of_sentence(index, sentence)
+    if found.is_empty() { continue }
+
+    if not is_first { add("\n") }
+    add(line(quotation(sentence)) + possibilities(found))
+    is_first = false
+  }
+
+  if is_first { add("There are no unmarked Yoruba sentences to read.\n") }
 }

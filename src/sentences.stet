@@ -79,7 +79,7 @@ pub type Analyzer { forms: Map<Text, Frozen<Form>> = Map() }
 
 pub fn Analyzer.new() -> Analyzer { Analyzer {} }
 
-fn Analyzer.words(edit self, text: Str) -> List<Word> {
+pub fn Analyzer.words(edit self, text: Str) -> List<Word> {
   var words = List<Word>()
   for span in splitting.words(text) {
     written = text[span.start..span.end]

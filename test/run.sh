@@ -37,6 +37,9 @@ cp -p family.mbox original
 expect_exit 0 "$PROGRAM" list family.mbox
 expect_text out Unmarked
 
+expect_exit 0 "$PROGRAM" read family.mbox
+expect_text out '1. ọkọ̀  (seen 1 time, 1 between ra and tuntun)'
+
 expect_exit 2 "$PROGRAM" list missing
 expect_text err 'no such file or directory'
 
