@@ -98,6 +98,13 @@ pub fn Index.of(sentences: [Frozen<Sentence>]) -> Index {
   index
 }
 
+pub fn Index.spelling_count(self, letters: Str) -> Int { @by_letters.get(letters)?.size else 0 }
+
+pub fn Index.sighting_count(self, letters: Str) -> Int {
+  spellings = @by_letters.get(letters) else return 0
+  spellings.sum(spelling => spelling.total)
+}
+
 // Returns each spelling that `typed` might stand for, the likeliest first. Ties keep the order of
 // the mail.
 pub fn Index.suggest(self, typed: Form, neighbors: Neighbors) -> List<Suggestion> {

@@ -5,6 +5,7 @@ import cli
 import grants
 import io
 import system
+import ./cards
 import ./index { Index }
 import ./mail_reader { Mail, MailReader }
 import ./messages { Message, Selected, Selection }
@@ -25,6 +26,7 @@ type Command =
   | list(mail: Sources)                  // number the messages, and count their Yoruba sentences
   | read(mail: Sources, Read)            // show what each unmarked word might stand for
   | lookup(phrase: Text, mail: Sources)  // do the same for a word or a phrase that you type
+  | cards(mail: Sources, Cards)          // make practice cards from the marked sentences
 
 data Read {
   message: Int?,  // read only this message, with the spellings from all that are selected
@@ -32,6 +34,14 @@ data Read {
 
 Read is cli.Cli { message as "-m --message NUMBER" }
 
+data Cards {
+  count: Count?,  // make only the first N cards
+  csv: Bool,      // print rows of prompt, answer, sentence and source, for a flashcard program
+}
+
+Cards is cli.Cli { count as "-n --count N" }
+
+type Count = Int where it >= 1, "has to be at least 1"
 type Sources = List<cli.File> where it.size > 0
 
 Options is cli.Cli {
@@ -43,7 +53,7 @@ Options is cli.Cli {
 
 fn Command.sources(self) -> [cli.File] {
   match self {
-    :list(sources) | :read(sources, _) | :lookup(_, sources) => sources
+    :list(sources) | :read(sources, _) | :lookup(_, sources) | :cards(sources, _) => sources
   }
 }
 
@@ -103,6 +113,12 @@ fn print_results(command: Command, messages: [Message], add: fn([u8]) fails io.E
       found = readings.of_phrase(Index.of(sentences.of_messages(messages)), phrase)
       if found.is_empty() { fail Refusal { reason: "the phrase has no words in it" } }
       add(report.possibilities(found))
+    }
+    :cards(_, options) => {
+      all = sentences.of_messages(messages)
+      var deck = cards.deck(Index.of(all), all)
+      if options.count is some(count) { deck.truncate(count) }
+      add(if options.csv { report.card_csv(deck) } else { report.card_sheet(deck) })
     }
   }
 }

@@ -106,3 +106,29 @@ test "read goes through the unmarked sentences" with scenarios {
       == refuses("message 3 isn't among those that were selected and readable")
   })
 }
+
+test "cards come as a sheet or as CSV" with scenarios {
+  with_tool(() => {
+    expect run_command("cards testdata/family.mbox -n 2") == prints("""
+      Put the marks on each word in brackets.
+
+        1. Baba ra [oko] tuntun ni Ibadan.
+        2. [Oko] Bisi ti de lati Eko.
+
+      Answers
+
+        1. ọkọ̀
+           Bàbá ra ọkọ̀ tuntun ní Ìbàdàn.
+           message 1, from Màmá <mama@example.org>, 2026-03-14
+        2. Ọkọ
+           Ọkọ Bísí ti dé láti Èkó.
+           message 1, from Màmá <mama@example.org>, 2026-03-14
+      """)
+    expect run_command("cards testdata/family.mbox -n 1 --csv --from baba").stdout
+      == `"Mo fi [oko] sise titi di ale.","ọkọ́","Mo fi ọkọ́ ṣiṣẹ́ títí di alẹ́.",`
+        + "\"message 2, from Bàbá <baba@example.org>, 2026-04-02\"\r\n"
+    expect run_command("cards testdata/family.mbox --from tunde")
+      == prints("There are no marked sentences to make cards from.")
+    expect run_command("cards testdata/family.mbox -n 0").exit_code == 2
+  })
+}

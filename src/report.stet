@@ -1,6 +1,8 @@
 // Lays out what the commands print.
+import csv
 import printf
 import unicode
+import ./cards { Card }
 import ./index { Index, Suggestion }
 import ./messages { Message }
 import ./readings { Reading }
@@ -76,4 +78,43 @@ pub fn annotate<E>(index: Index, sentences: [Frozen<Sentence>], add: fn([u8]) fa
   }
 
   if is_first { add("There are no unmarked Yoruba sentences to read.\n") }
+}
+
+fn source(message: Message) -> Text {
+  date = if message.date is some(day) { ", {day}" } else { "" }
+  "message {message.number}, from {message.sender}{date}"
+}
+
+// The answers come last, so that they can't be seen by accident.
+pub fn card_sheet(deck: [Card]) -> Text {
+  if deck.is_empty() { return "There are no marked sentences to make cards from.\n" }
+
+  var prompts = "Put the marks on each word in brackets.\n\n", answers = "\nAnswers\n\n"
+  for at, card in deck {
+    number = "{at + 1}".pad_start(3)
+    answer = card.answer
+    prompts.add(line("{number}. {card.prompt()}"))
+    answers.add(line("{number}. {answer.form().written}"))
+    answers.add(line("     {answer.sentence.text}"))
+    answers.add(line("     {source(answer.sentence.message)}"))
+  }
+
+  prompts + answers
+}
+
+// There's no header, which a flashcard program would import as a card.
+pub fn card_csv(deck: [Card]) -> Text {
+  var writer = csv.Writer.for_people(',')
+  for card in deck {
+    answer = card.answer
+    cells = [
+      card.prompt(),
+      answer.form().written,
+      answer.sentence.text,
+      source(answer.sentence.message),
+    ]
+    writer.write_row(cells.map(cell => printf.replace_control_chars(cell)))
+  }
+
+  writer.take_text()
 }

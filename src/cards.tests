@@ -1,0 +1,45 @@
+import ./samples { Sample }
+
+fn deck_of(mail: [Frozen<Sentence>]) -> List<Card> { deck(Index.of(mail), mail) }
+
+fn cards(bodies: [Str]) -> List<Text> {
+  deck_of(samples.mail(bodies)).map(card => "{card.prompt()} = {card.answer.form().written}")
+}
+
+test "each marked word is asked about in its own sentence" {
+  expect cards(["Mo lọ sí oko [2]."]) == ["Mo [lo] si oko (2). = lọ", "Mo lo [si] oko (2). = sí"]
+}
+
+test "unmarked and partly marked sentences give no cards, even if the word is known" {
+  expect cards(["Mo ra ọkọ̀ kan.", "Mo ra oko.", "Ọkọ mi lọ.", "What a café!"]).is_empty()
+}
+
+test "words that were marked in two ways give no card" {
+  expect cards(["Mo rí ọkọ̀.", "Mo rí ọkọ́!"]) == ["Mo [ri] oko. = rí"]
+}
+
+test "a word with rival spellings comes first, and a fuller sentence is preferred" {
+  expect cards(["Ó dé. Ọkọ̀ dé ni. Ọkọ́ dé."]) == [
+    "[Oko] de ni. = Ọkọ̀",
+    "[Oko] de. = Ọkọ́",
+    "Oko [de] ni. = dé",
+    "[O] de. = Ó",
+  ]
+}
+
+test "a card's answer is the word that its sentence had in the brackets" (
+  lines: List<List<Sample>>,
+) {
+  all = deck_of(samples.generated_mail(lines))
+  for card in all {
+    words = lines[card.answer.sentence.message.number - 1]
+    asked =
+      card.prompt().words().list().find_where(word => word.starts_with("[")) else panic("no word")
+    expect card.answer.form().written == words[asked].written
+      and words[asked].written != words[asked].letters
+    expect card.prompt().replace("[", "").replace("]", "")
+      == words.map(word => word.letters).join(" ") + "."
+    expect all.count(other => other.prompt() == card.prompt()) == 1
+    expect all.count(other => other.answer.form().spelling == card.answer.form().spelling) == 1
+  }
+}
