@@ -9,6 +9,7 @@ import ./cards
 import ./index { Index }
 import ./mail_reader { Mail, MailReader }
 import ./messages { Message, Selected, Selection }
+import ./questions
 import ./readings
 import ./report
 import ./sentences
@@ -27,6 +28,7 @@ type Command =
   | read(mail: Sources, Read)            // show what each unmarked word might stand for
   | lookup(phrase: Text, mail: Sources)  // do the same for a word or a phrase that you type
   | cards(mail: Sources, Cards)          // make practice cards from the marked sentences
+  | questions(mail: Sources)             // list what to ask the family
 
 data Read {
   message: Int?,  // read only this message, with the spellings from all that are selected
@@ -53,7 +55,11 @@ Options is cli.Cli {
 
 fn Command.sources(self) -> [cli.File] {
   match self {
-    :list(sources) | :read(sources, _) | :lookup(_, sources) | :cards(sources, _) => sources
+    :list(sources)
+      | :read(sources, _)
+      | :lookup(_, sources)
+      | :cards(sources, _)
+      | :questions(sources) => sources
   }
 }
 
@@ -119,6 +125,10 @@ fn print_results(command: Command, messages: [Message], add: fn([u8]) fails io.E
       var deck = cards.deck(Index.of(all), all)
       if options.count is some(count) { deck.truncate(count) }
       add(if options.csv { report.card_csv(deck) } else { report.card_sheet(deck) })
+    }
+    :questions(_) => {
+      all = sentences.of_messages(messages)
+      add(report.question_list(questions.to_ask(Index.of(all), all)))
     }
   }
 }

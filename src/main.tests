@@ -132,3 +132,26 @@ test "cards come as a sheet or as CSV" with scenarios {
     expect run_command("cards testdata/family.mbox -n 0").exit_code == 2
   })
 }
+
+test "questions name who to ask, and show each spelling's sentence" with scenarios {
+  with_tool(() => {
+    asked =
+      run_command("questions testdata/family.mbox").stdout.split_text("\n\n").map(each => copy each)
+    expect asked[2] == """
+      3. Ask Tunde <tunde@example.org> about "owo"
+        Mu owo wa fun iyawo mi. [message 3]
+        Is it one of these, or another word?
+          1. Owó  (seen 1 time)
+             Owó ọjà ti pọ̀ jù. [message 2]
+          2. ọwọ́  (seen 1 time)
+             Fọ ọwọ́ rẹ kí o tó jẹun. [message 2]
+      """
+    expect asked[6] == """
+      7. Ask Tunde <tunde@example.org> about "iyawo"
+        Mu owo wa fun iyawo mi. [message 3]
+        How is it marked, and what does it mean?
+      """
+    expect run_command("questions testdata/family.mbox --pick 1")
+      == prints("There's nothing to ask.")
+  })
+}

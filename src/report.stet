@@ -5,6 +5,7 @@ import unicode
 import ./cards { Card }
 import ./index { Index, Suggestion }
 import ./messages { Message }
+import ./questions { Doubt, Question }
 import ./readings { Reading }
 import ./sentences { Analyzer, Sentence }
 
@@ -117,4 +118,29 @@ pub fn card_csv(deck: [Card]) -> Text {
   }
 
   writer.take_text()
+}
+
+table wording(doubt: Doubt) -> Str {
+  :several_spellings => "Is it one of these, or another word?"
+  :no_spelling       => "How is it marked, and what does it mean?"
+  :unconfirmed       => "Is it this, or another word?"
+}
+
+pub fn question_list(questions: [Question]) -> Text {
+  if questions.is_empty() { return "There's nothing to ask.\n" }
+
+  var entries = List<Text>()
+  for at, question in questions {
+    sentence = question.sentence
+    word = question.reading.form.written
+    more = if question.places > 1 { " (in doubt in {question.places} places)" } else { "" }
+    entries.push(
+      line("{at + 1}. Ask {sentence.message.sender} about \"{word}\"{more}")
+        + line("  {quotation(sentence)}")
+        + line("  {wording(question.doubt)}")
+        + suggestion_lines(question.reading.suggestions)
+    )
+  }
+
+  entries.join("\n")
 }
