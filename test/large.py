@@ -1,0 +1,92 @@
+#!/usr/bin/env python3
+"""Runs each command of the built program, $PROGRAM, on years of made-up mail in mixed encodings,
+and checks what it prints against what was sent. An argument sets the number of messages."""
+import csv
+import io
+import mailbox
+import os
+import random
+import re
+import subprocess
+import sys
+import time
+import unicodedata
+from email.message import EmailMessage
+
+MESSAGES = int(sys.argv[1]) if len(sys.argv) > 1 else 2000
+rng = random.Random(1)
+
+
+def made_up_word():
+    return "".join(
+        rng.choice(["b", "d", "gb", "k", "l", "r", "s\u0323", "w"])
+        + rng.choice(["a", "e", "e\u0323", "i", "o", "o\u0323", "u"])
+        + rng.choice(["", "\u0300", "\u0301"])
+        for _ in range(rng.randint(1, 3))
+    )
+
+
+def bare(text):
+    return "".join(char for char in unicodedata.normalize("NFD", text) if not unicodedata.combining(char))
+
+
+def write_mail(path):
+    """Returns the set of sentences in each message."""
+    vocabulary = [made_up_word() for _ in range(5000)]
+    box, sent = mailbox.mbox(path), {}
+    for number in range(1, MESSAGES + 1):
+        sentences = []
+        for _ in range(10):
+            words = [vocabulary[int(5000 ** rng.random()) - 1] for _ in range(rng.randint(3, 12))]
+            sentence = " ".join(words).capitalize() + "."
+            sentence = unicodedata.normalize(rng.choice(["NFC", "NFD"]), sentence)
+            sentences.append(sentence if number % 3 else bare(sentence))
+
+        message = EmailMessage()
+        message["From"], message["Subject"] = "mama@example.org", f"Letter {number}"
+        message.set_content(
+            " ".join(sentences),
+            subtype=rng.choice(["plain", "html"]),
+            cte=rng.choice(["8bit", "base64", "quoted-printable"]),
+        )
+        box.add(message)
+        sent[number] = set(sentences)
+    box.close()
+    return sent
+
+
+def run(*arguments):
+    start = time.monotonic()
+    done = subprocess.run([os.environ["PROGRAM"], *arguments, "large.mbox"], stdout=subprocess.PIPE, check=True)
+    print(f"{arguments[0]}: {time.monotonic() - start:.1f} s, {len(done.stdout):,} bytes")
+    return done.stdout.decode()
+
+
+def check_suggestions(output, sent):
+    found = re.findall(r"^    (\d+)\. (\S+)  \(.*\n       (.*) \[message (\d+)\]$", output, re.MULTILINE)
+    assert found and len(found) == output.count("  (seen ")
+    for rank, spelling, sentence, number in found:
+        assert sentence in sent[int(number)] and spelling in sentence[:-1].split(), (spelling, sentence)
+        assert int(number) % 3, f"{spelling} came from unmarked mail"
+        if rank == "1":
+            listed = set()
+        key = unicodedata.normalize("NFD", spelling).lower()
+        assert key not in listed, f"{spelling} is listed twice"
+        listed.add(key)
+
+
+def check_cards(output, sent):
+    rows = list(csv.reader(io.StringIO(output)))
+    assert rows
+    for prompt, answer, sentence, source in rows:
+        assert sentence in sent[int(re.match(r"message (\d+)", source)[1])]
+        assert re.sub(r"[][]", "", prompt) == bare(sentence)
+        assert sentence[:-1].split()[prompt[: prompt.index("[")].count(" ")] == answer != bare(answer)
+
+
+sent = write_mail("large.mbox")
+assert len(run("list").splitlines()) == MESSAGES + 1
+check_suggestions(run("lookup", "ba ko lo"), sent)
+check_suggestions(run("read"), sent)
+check_suggestions(run("questions"), sent)
+check_cards(run("cards", "--csv"), sent)
