@@ -59,6 +59,15 @@ fn is_address(token: Str) -> Bool {
   token.contains("@") or token.contains("://") or token.starts_with("www.")
 }
 
+// An old mailer sends a letter that its character set lacks as "?" or as "&#7885;". What's left on
+// either side of that isn't a word.
+fn is_garbled(token: Str) -> Bool {
+  token.contains("&#") or token.split('?').list()[1..].any(after => {
+    var rest = after
+    rest.next_char() is some(char) and (begins_word(char) or attaches_to_letter(char))
+  })
+}
+
 // An apostrophe stays inside a word. In "n'ílé", from "ní ilé", the first tone isn't that of "ilé".
 fn token_words(token: Str, offset: Size) -> List<Span> {
   var spans = List<Span>(), is_in_word = false, follows_apostrophe = false
@@ -77,11 +86,11 @@ fn token_words(token: Str, offset: Size) -> List<Span> {
   spans.filter(span => not token[span.start - offset].is_digit())
 }
 
-// Leaves out numbers, and web and mail addresses.
+// Leaves out numbers, web and mail addresses, and garbled words.
 pub fn words(sentence: Str) -> List<Span> {
   var spans = List<Span>(), offset = 0
   for token in sentence.split(' ') {
-    if not is_address(token) { spans.append(token_words(token, offset)) }
+    if not is_address(token) and not is_garbled(token) { spans.append(token_words(token, offset)) }
     offset += token.size + 1
   }
 

@@ -36,3 +36,7 @@ test "words are in order, and don't overlap" (sentence: Text) {
     done = span.end
   }
 }
+
+test "the pieces of a garbled word aren't words" {
+  expect word_texts("Ó ?eré l&#7885;&#769;nàá bí?” ni??") == ["Ó", "bí", "ni"]
+}
