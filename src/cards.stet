@@ -6,6 +6,8 @@ import ./sentences { Sentence }
 const ideal_word_count = 7
 
 pub type Card { pub readonly answer: Sighting }
+  // The writer marked both the sentence and the word itself.
+  claim @answer.sentence.kind is :marked and @answer.form().has_marks()
 
 // A word with no marks is never an answer. It's probably in the middle tone, but the writer may
 // just have skipped it.

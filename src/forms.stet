@@ -28,6 +28,8 @@ pub fn Form.is_capitalized(self) -> Bool {
 
 // Whether this could be `typed` with more marks. Someone who types "ọko" can't mean "òkò".
 pub fn Form.completes(self, typed: Form) -> Bool {
+  claim if result { @letters == typed.letters }
+
   if @letters != typed.letters { return false }
 
   var missing = typed.spelling[..]
@@ -95,6 +97,8 @@ fn separate(written: Str) -> List<Letter> {
 }
 
 pub fn Form.new(written: Str) -> Form {
+  claim result.written == written
+
   var bare = "", letters = "", spelling = "", has_tone = false
   for part in separate(written) {
     base = if is_apostrophe(part.base) { '\'' } else { unicode.lower_char(part.base) }

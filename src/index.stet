@@ -5,6 +5,8 @@ import ./sentences { Sentence, Word }
 // A place where the family spelled a word out. Suggestions and cards hold one of these, and have no
 // text of their own.
 pub type Sighting { pub readonly sentence: Frozen<Sentence>, pub readonly at: Size }
+  claim @at < @sentence.words.size
+  claim @sentence.words[@at].form.has_tone or @sentence.kind is :marked
 
 pub fn Sighting.of(sentence: Frozen<Sentence>, at: Size) -> Sighting? {
   word = try sentence.words.get(at)
@@ -12,6 +14,14 @@ pub fn Sighting.of(sentence: Frozen<Sentence>, at: Size) -> Sighting? {
 }
 
 pub fn Sighting.form(self) -> read Form { @sentence.words[@at].form.value }
+
+// Whatever is shown as a spelling is in the sentence that's shown with it, byte for byte.
+pub proof fn is_in_its_sentence(sighting: Sighting) {
+  claim sighting.sentence.text.contains(sighting.form().written)
+
+  spec word = sighting.sentence.words[sighting.at]
+  prove appears_at(sighting.sentence.text.bytes, word.form.written.bytes, word.start)
+}
 
 // The letters of the words on either side. Their marks are ignored, since unmarked mail has none.
 pub data Neighbors { previous: Text? = none, next: Text? = none }

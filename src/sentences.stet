@@ -13,12 +13,18 @@ pub data Word { start: Size, form: Frozen<Form> }
 
 pub fn Word.end(self) -> Int { @start + @form.written.size }
 
+pub spec fn is_written_in(text: Str, word: Word) -> Bool {
+  end = word.start + word.form.written.size
+  end <= text.size and text.bytes[word.start..end] == word.form.written.bytes
+}
+
 pub type Sentence {
   pub readonly message: Frozen<Message>,
   pub readonly text: Text,
   pub readonly words: List<Word>,
   pub readonly kind: Kind,
 }
+  claim every word in @words { is_written_in(@text, word) }
 
 // Whether the word shows how the family spells it.
 pub fn Sentence.attests(self, form: Form) -> Bool {
@@ -76,10 +82,13 @@ fn kind_of(sentence: Census, message: Census) -> Kind {
 
 // Makes sentences, and remembers each written word so that Python is asked about it only once.
 pub type Analyzer { forms: Map<Text, Frozen<Form>> = Map() }
+  claim every written, form in @forms { form.written == written }
 
 pub fn Analyzer.new() -> Analyzer { Analyzer {} }
 
 pub fn Analyzer.words(edit self, text: Str) -> List<Word> {
+  claim every word in result { is_written_in(text, word) }
+
   var words = List<Word>()
   for span in splitting.words(text) {
     written = text[span.start..span.end]
