@@ -56,9 +56,9 @@ fn Card.awkwardness(self) -> Int { (@answer.sentence.words.size - ideal_word_cou
 
 // Returns a card for each spelling. Words with the most spellings come first, and then the
 // commonest.
-pub fn deck(index: Index, sentences: [Frozen<Sentence>]) -> List<Card> {
+pub fn deck(index: Index) -> List<Card> {
   var best = Map<Text, Card>()
-  for card in undisputed_cards(sentences) {
+  for card in undisputed_cards(index.mail) {
     edit kept = best.get_or_insert(card.answer.form().spelling, card)
     if card.awkwardness() < kept.awkwardness() { kept = card }
   }

@@ -1,6 +1,6 @@
 import ./samples { Sample }
 
-fn deck_of(mail: [Frozen<Sentence>]) -> List<Card> { deck(Index.of(mail), mail) }
+fn deck_of(mail: [Frozen<Sentence>]) -> List<Card> { deck(Index.of(mail)) }
 
 fn cards(bodies: [Str]) -> List<Text> {
   deck_of(samples.mail(bodies)).map(card => "{card.prompt()} = {card.answer.form().written}")

@@ -29,8 +29,10 @@ pub fn Form.is_capitalized(self) -> Bool {
 // Whether this could be `typed` with more marks. Someone who types "ọko" can't mean "òkò".
 pub fn Form.completes(self, typed: Form) -> Bool {
   claim if result { @letters == typed.letters }
+  claim if @letters == typed.letters and not typed.has_marks() { result }
 
   if @letters != typed.letters { return false }
+  if not typed.has_marks() { return true }
 
   var missing = typed.spelling[..]
   for char in @spelling.chars {

@@ -56,8 +56,24 @@ pub data Suggestion { example: Sighting, context: Context?, support: Support }
 data Tally { first: Sighting, count: Int }
 
 type Spelling { first: Sighting, total: Int = 0, tallies: Map<Context, Tally> = Map() }
+  claim every _, tally in @tallies { is_spelled_like(tally.first.form(), @first.form()) }
+
+pub spec fn is_spelled_like(a: Form, b: Form) -> Bool {
+  a.letters == b.letters and a.spelling == b.spelling
+}
+
+spec fn Spelling.cites_only(self, mail: [Frozen<Sentence>]) -> Bool {
+  mail.has(@first.sentence) and every _, tally in @tallies { mail.has(tally.first.sentence) }
+}
 
 fn Spelling.add(edit self, sighting: Sighting) {
+  proved require is_spelled_like(sighting.form(), @first.form())
+  claim identical(@first, old @first)
+  claim every _, tally in @tallies {
+    identical(tally.first, sighting)
+      or any _, earlier in old @tallies { identical(earlier.first, tally.first) }
+  }
+
   @total += 1
   for context in Neighbors.of(sighting.sentence.words, sighting.at).contexts() {
     @tallies.get_or_insert(context, Tally { first: sighting, count: 0 }).count += 1
@@ -65,6 +81,10 @@ fn Spelling.add(edit self, sighting: Sighting) {
 }
 
 fn Spelling.suggestion(self, neighbors: Neighbors) -> Suggestion {
+  claim is_spelled_like(result.example.form(), @first.form())
+  claim identical(result.example, @first)
+    or any _, tally in @tallies { identical(result.example, tally.first) }
+
   var best = Suggestion { example: @first, context: none, support: Support { total: @total } }
   for context in neighbors.contexts() {
     tally = @tallies.get(context) else continue
@@ -83,9 +103,28 @@ fn Spelling.suggestion(self, neighbors: Neighbors) -> Suggestion {
   best
 }
 
-pub type Index { by_letters: Map<Text, List<Spelling>> = Map() }
+pub type Index {
+  pub readonly mail: List<Frozen<Sentence>>,
+  by_letters: Map<Text, List<Spelling>> = Map(),
+}
+  claim every letters, spellings in @by_letters {
+    every each in spellings {
+      each.first.form().letters == letters and each.cites_only(@mail)
+    }
+  }
+
+pub spec fn Index.knows(self, form: Form) -> Bool {
+  @by_letters.get(form.letters) is some(spellings)
+    and any each in spellings { is_spelled_like(each.first.form(), form) }
+}
 
 fn Index.add(edit self, sighting: Sighting) {
+  proved require @mail.has(sighting.sentence)
+  claim identical(@mail, old @mail) and @knows(sighting.form())
+  claim every form: Form {
+    if (old self).knows(form) { @knows(form) }
+  }
+
   form = sighting.form()
   edit spellings = @by_letters.get_or_insert(form.letters, [])
   if spellings.find_where(each => each.first.form().spelling == form.spelling) is some(at) {
@@ -98,7 +137,14 @@ fn Index.add(edit self, sighting: Sighting) {
 }
 
 pub fn Index.of(sentences: [Frozen<Sentence>]) -> Index {
-  var index = Index {}
+  claim result.mail == sentences
+  claim every sentence in sentences {
+    every word in sentence.words {
+      if sentence.attests(word.form) { result.knows(word.form) }
+    }
+  }
+
+  var index = Index { mail: sentences }
   for sentence in sentences {
     for at in 0..sentence.words.size {
       if Sighting.of(sentence, at) is some(sighting) { index.add(sighting) }
@@ -118,6 +164,18 @@ pub fn Index.sighting_count(self, letters: Str) -> Int {
 // Returns each spelling that `typed` might stand for, the likeliest first. Ties keep the order of
 // the mail.
 pub fn Index.suggest(self, typed: Form, neighbors: Neighbors) -> List<Suggestion> {
+  // Nothing is made up, and nothing belongs to another word.
+  claim every each in result {
+    @mail.has(each.example.sentence) and each.example.form().letters == typed.letters
+  }
+
+  // No spelling of a bare word is hidden behind another.
+  claim every form: Form {
+    if @knows(form) and form.letters == typed.letters and not typed.has_marks() {
+      any each in result { is_spelled_like(each.example.form(), form) }
+    }
+  }
+
   spellings = @by_letters.get(typed.letters) else return []
   var suggestions = spellings.filter_map(each => if each.first.form().completes(typed) {
     each.suggestion(neighbors)

@@ -101,14 +101,16 @@ fn select_messages(options: Options) -> Selected {
   selected
 }
 
+fn index_of(messages: [Message]) -> Index { Index.of(sentences.of_messages(messages)) }
+
 fn print_readings(messages: [Message], only: Int?, add: fn([u8]) fails io.Error) {
   if only is some(number) and not messages.any(message => message.number == number) {
     fail Refusal { reason: "message {number} isn't among those that were selected and readable" }
   }
 
-  all = sentences.of_messages(messages)
-  wanted = all.filter(sentence => only is none or sentence.message.number == only)
-  report.annotate(Index.of(all), wanted, add)
+  index = index_of(messages)
+  wanted = index.mail.filter(sentence => only is none or sentence.message.number == only)
+  report.annotate(index, wanted, add)
 }
 
 fn print_results(command: Command, messages: [Message], add: fn([u8]) fails io.Error) {
@@ -116,20 +118,16 @@ fn print_results(command: Command, messages: [Message], add: fn([u8]) fails io.E
     :list(_) => add(report.listing(messages))
     :read(_, options) => print_readings(messages, options.message, add)
     :lookup(phrase, _) => {
-      found = readings.of_phrase(Index.of(sentences.of_messages(messages)), phrase)
+      found = readings.of_phrase(index_of(messages), phrase)
       if found.is_empty() { fail Refusal { reason: "the phrase has no words in it" } }
       add(report.possibilities(found))
     }
     :cards(_, options) => {
-      all = sentences.of_messages(messages)
-      var deck = cards.deck(Index.of(all), all)
+      var deck = cards.deck(index_of(messages))
       if options.count is some(count) { deck.truncate(count) }
       add(if options.csv { report.card_csv(deck) } else { report.card_sheet(deck) })
     }
-    :questions(_) => {
-      all = sentences.of_messages(messages)
-      add(report.question_list(questions.to_ask(Index.of(all), all)))
-    }
+    :questions(_) => add(report.question_list(questions.to_ask(index_of(messages))))
   }
 }
 

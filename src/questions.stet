@@ -8,6 +8,8 @@ import ./sentences { Sentence }
 pub type Doubt = several_spellings | no_spelling | unconfirmed
 
 fn doubt_about(reading: Reading) -> Doubt? {
+  claim if reading.suggestions.size != 1 { result is not none }
+
   match reading.suggestions {
     [] => :no_spelling
     [only] => if only.context is none { :unconfirmed } else { none }
@@ -23,9 +25,9 @@ fn best_support(reading: Reading) -> Support {
 }
 
 // Returns one question for each word, about the use that the mail says least about.
-pub fn to_ask(index: Index, sentences: [Frozen<Sentence>]) -> List<Question> {
+pub fn to_ask(index: Index) -> List<Question> {
   var by_word = Map<Text, Question>()
-  for sentence in sentences {
+  for sentence in index.mail {
     for reading in readings.of_sentence(index, sentence) {
       doubt = doubt_about(reading) else continue
       asked = Question { doubt, sentence, reading, places: 0 }

@@ -2,7 +2,7 @@ import ./samples { Sample }
 
 fn asked(bodies: [Str]) -> List<Text> {
   mail = samples.mail(bodies)
-  to_ask(Index.of(mail), mail)
+  to_ask(Index.of(mail))
     .map(each => "{each.reading.form.written} {each.doubt} {each.places}: {each.sentence.text}")
 }
 
@@ -37,6 +37,6 @@ test "an unmarked word with no spelling or several is always asked about" (
   }
 
   mail = marked + samples.mail(["mi {word.letters} si"])
-  is_asked = to_ask(Index.of(mail), mail).any(each => each.reading.form.spelling == word.letters)
+  is_asked = to_ask(Index.of(mail)).any(each => each.reading.form.spelling == word.letters)
   expect is_asked or spellings.size == 1
 }
