@@ -40,6 +40,8 @@ fn wording(sentence: Sentence) -> Text { sentence.words.map(word => word.form.le
 
 // If the same words were marked in two ways, the learner could only guess which one a card wants.
 fn undisputed_cards(sentences: [Frozen<Sentence>]) -> List<Card> {
+  claim every card in result { sentences.has(card.answer.sentence) }
+
   var cards = List<Card>()
   for _, alike in sentences.group_by(sentence => wording(sentence)) {
     for at in 0..alike[0].words.size {
@@ -57,8 +59,12 @@ fn Card.awkwardness(self) -> Int { (@answer.sentence.words.size - ideal_word_cou
 // Returns a card for each spelling. Words with the most spellings come first, and then the
 // commonest.
 pub fn deck(index: Index) -> List<Card> {
+  claim every card in result { index.mail.has(card.answer.sentence) }
+
   var best = Map<Text, Card>()
   for card in undisputed_cards(index.mail) {
+    invariant every _, kept in best { index.mail.has(kept.answer.sentence) }
+
     edit kept = best.get_or_insert(card.answer.form().spelling, card)
     if card.awkwardness() < kept.awkwardness() { kept = card }
   }

@@ -50,6 +50,12 @@ pub fn is_apostrophe(char: Char) -> Bool { char is '\'' | '’' | 'ʼ' }
 
 // The order is kept, since grave then acute is a different tune from acute then grave.
 fn standard_marks(marks: [Char]) -> List<Char> {
+  claim every mark in marks { mark == line_below or result.has(mark) }
+  claim result.has(dot_below) == (marks.has(dot_below) or marks.has(line_below))
+  claim every mark in result {
+    mark != line_below and (mark == dot_below or marks.has(mark))
+  }
+
   var standard = List<Char>()
   for mark in marks {
     _ = standard.push_unique(if mark == line_below { dot_below } else { mark })

@@ -112,6 +112,13 @@ pub type Index {
       each.first.form().letters == letters and each.cites_only(@mail)
     }
   }
+  claim every _, spellings in @by_letters {
+    every i in 0..spellings.size {
+      every j in 0..i {
+        spellings[i].first.form().spelling != spellings[j].first.form().spelling
+      }
+    }
+  }
 
 pub spec fn Index.knows(self, form: Form) -> Bool {
   @by_letters.get(form.letters) is some(spellings)
@@ -169,6 +176,9 @@ pub fn Index.suggest(self, typed: Form, neighbors: Neighbors) -> List<Suggestion
     @mail.has(each.example.sentence) and each.example.form().letters == typed.letters
   }
 
+  // No spelling is listed twice.
+  claim result.all_distinct(each => each.example.form().spelling)
+
   // No spelling of a bare word is hidden behind another.
   claim every form: Form {
     if @knows(form) and form.letters == typed.letters and not typed.has_marks() {
@@ -183,6 +193,9 @@ pub fn Index.suggest(self, typed: Form, neighbors: Neighbors) -> List<Suggestion
     none
   })
 
+  spec unsorted = suggestions
+  prove unsorted.all_distinct(each => each.example.form().spelling)
   suggestions.sort_with((a, b) => a.support.rank() > b.support.rank())
+  proof permutation_distinct(suggestions, unsorted, each => each.example.form().spelling)
   suggestions
 }
