@@ -16,3 +16,26 @@
 4. A card's answer is what the writer put in that very sentence, and never a guess.
 5. When my mail has several spellings for a word, or none, I'm told to ask.
 6. My mail is never changed or sent anywhere.
+
+## Other rules
+Mail
+- Messages are numbered through all the sources in order, whatever is selected. A second copy of a message is left out.
+- A message has to match each kind of filter, and any one value of a repeated one. Case and marks are ignored.
+- Plain text is used in preference to its HTML twin. Attachments, forwarded messages and a Maildir's subfolders aren't read.
+- Text labeled ASCII, Latin-1 or Windows-1252 is read as UTF-8 if it's valid as that. Damaged text is never repaired.
+
+Words and sentences
+- A sentence ends at `.`, `!`, `?`, `…` or a blank line, or at a line of under 45 characters unless the next begins in lower case.
+- A hyphen separates words, and an apostrophe doesn't. Numbers, addresses and garbled words such as `?eré` are skipped.
+- Case, invisible characters and a mark that was typed twice don't make a new spelling. A spelling is shown as its sentence has it.
+- A sentence is Yoruba if more than half of its words have Yoruba syllables, not counting some common English ones.
+- It's marked if at least half of those words have a mark, and one that isn't capitalized has a tone. In a message that passes that test as a whole, one mark is enough.
+- Both tests skip capitalized words after the first, since people mark names even in unmarked mail.
+- A word with a tone is a spelling wherever it appears. Any other word is one only in a marked sentence, so mail with underdots alone counts as unmarked.
+
+Suggestions, cards and questions
+- Spellings rank by uses between both neighbors, then by having been beside each, then by uses beside either, then by all uses. Ties keep the mail's order.
+- Marks that were typed rule out the spellings that lack them.
+- There's at most one card for a spelling, from the sentence nearest to seven words. Words with the most spellings come first.
+- If the same sentence was marked in two ways, the words that differ give no card.
+- There's one question for each doubtful word, about its least supported use. A word with one spelling is doubtful too, unless that was seen beside one of the same neighbors.
