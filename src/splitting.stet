@@ -23,7 +23,8 @@ fn runs_on(line: Str, next: Str) -> Bool {
   unicode.is_lower(first) or unicode.grapheme_count(line) >= shortest_wrapped_line
 }
 
-// Each run of white space becomes one space, and nothing else changes.
+// Each run of white space becomes one space, and a byte-order mark is dropped. Nothing else
+// changes.
 pub fn sentences(body: Str) -> List<Text> {
   lines = body.lines().map(line => unicode.trim(line))
   var found = List<Text>(), tokens = List<Str>()

@@ -14,9 +14,13 @@ test "a wrapped line goes on, and a short line or a paragraph ends" {
   expect sentences("Ó ti\ndé\nO dabo") == ["Ó ti dé", "O dabo"]
 }
 
-test "splitting loses nothing but white space" (lines: List<Text>) {
+test "splitting loses nothing but white space and a byte-order mark" (lines: List<Text>) {
   body = lines.join(".\n")
-  expect sentences(body).join(" ") == unicode.words(body).join(" ")
+  expect sentences(body).join(" ") == unicode.words(body.trim_prefix("\u{feff}")).join(" ")
+}
+
+test "a byte-order mark isn't part of the first sentence" {
+  expect sentences("\u{feff}").is_empty() and sentences("\u{feff}Ó dé.") == ["Ó dé."]
 }
 
 test "marks and inner apostrophes stay in their words" {
