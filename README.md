@@ -65,7 +65,7 @@ turning a line below into a dot. And a word with no suggestion, or several, is a
 ## What's only tested
 Nothing is proved about the Python, which opens and decodes the mail. These are only tested too:
 - selecting messages, removing quoted text, and splitting sentences and words
-- recognizing tones, and that two words count as one spelling exactly if they have the same letters and marks
+- recognizing marks and tones, and that two words count as one spelling exactly if they have the same letters and marks
 - which words `read` and `questions` look up, the ranking, a card's prompt, gathering the doubtful
   words into questions, and all printing
 - judging whether a sentence is Yoruba, and whether it's marked. Both are rules of thumb, and a writer
