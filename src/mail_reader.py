@@ -121,11 +121,16 @@ def plain_text(part):
         return text
 
     # In RFC 3676, a line that ends in a space goes on, and with DelSp even in the middle of a word.
+    # It never goes on into a quote, and a space at the start of a line is only padding.
     joint = "" if str(part.get_param("delsp", "")).lower() == "yes" else " "
-    return "".join(
-        line[:-1] + joint if line.endswith(" ") and line != "-- " and line[0] != ">" else line + "\n"
-        for line in text.split("\n")
-    )
+    lines = text.split("\n")
+    pieces = []
+    for line, following in zip(lines, lines[1:] + [""]):
+        content = line.removeprefix(" ")
+        is_near_quote = line.startswith(">") or following.startswith(">")
+        goes_on = content.endswith(" ") and content != "-- " and not is_near_quote
+        pieces.append(content[:-1] + joint if goes_on else content + "\n")
+    return "".join(pieces)
 
 
 def html_text(part):

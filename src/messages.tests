@@ -29,9 +29,15 @@ test "bad lists of numbers are refused" {
   expect parse_numbers(each("", "0", "3-2", "1,", "-1", "1-", "1-2-3", "one")) is none
 }
 
+fn bodies(source: grants.Readable) -> List<Text> {
+  :ok(all_mail) = MailReader.read(source) else panic("no mail")
+  select(all_mail, Selection {}).messages.map(message => message.body.words().list().join(" "))
+}
+
 test "a reply has its own words once, in plain text or in HTML" {
-  :ok(replies) = MailReader.read(grants.readable("testdata/replies.mbox")) else panic("no mail")
-  bodies =
-    select(replies, Selection {}).messages.map(message => message.body.words().list().join(" "))
-  expect bodies == ["Ọkọ̀ ni.", "Rárá, ọmọ mi. Ọkọ̀ ni."]
+  expect bodies(grants.readable("testdata/replies.mbox")) == ["Ọkọ̀ ni.", "Rárá, ọmọ mi. Ọkọ̀ ni."]
+}
+
+test "a flowed line doesn't run on into a quote, or leave a word in pieces" {
+  expect bodies(grants.readable("testdata/flowed.mbox")) == ["Rárá Ó dé.", "Bàbá dé."]
 }
