@@ -144,7 +144,12 @@ class HtmlText(HTMLParser):
     """Turns HTML into plain text, in which a blockquote's lines begin with ">"."""
 
     HIDDEN = {"script", "style", "title"}
-    BLOCKS = {"blockquote", "div", "h1", "h2", "h3", "h4", "h5", "h6", "hr", "li", "p", "pre", "td", "th"}
+    # A block that's missing here would join the words on either side into one that nobody wrote.
+    BLOCKS = set(
+        "address article aside blockquote caption center dd details div dl dt fieldset figcaption figure "
+        "footer form h1 h2 h3 h4 h5 h6 header hr legend li main nav ol p pre section summary table td th "
+        "tr ul".split()
+    )
 
     def __init__(self):
         super().__init__()
@@ -157,6 +162,8 @@ class HtmlText(HTMLParser):
             self.is_hidden = True
         elif tag == "br":
             self.pieces.append("\n")
+        elif tag == "img":
+            self.pieces.append(" ")
         elif tag in self.BLOCKS:
             self.pieces.append("\n\n")
         if tag == "blockquote":

@@ -31,6 +31,11 @@ test "every way of sending a text gives the same text, without attachments" {
   for each in mail { expect each.text() == "Ọkọ̀ ti dé." }
 }
 
+test "HTML keeps words apart, or together, as a reader sees them" {
+  expect opened(grants.readable("testdata/layout.eml"))[0].text().words().list().join(" ")
+    == "ọkọ̀ ọkọ́ ilé ọjà owó ọwọ́ Èkó Ó dé lánàá, Bàbá."
+}
+
 test "a file may hold a single message" {
   expect opened(grants.readable("testdata/encodings/1-base64.eml")).size == 1
 }
