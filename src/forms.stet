@@ -44,12 +44,29 @@ pub fn Form.completes(self, typed: Form) -> Bool {
 }
 
 // Grave, acute, circumflex, tilde, macron and caron.
-fn is_tone(mark: Char) -> Bool { mark is '\u{300}'..='\u{304}' | '\u{30c}' }
+spec fn is_tone_mark(mark: Char) -> Bool {
+  mark is '\u{300}' | '\u{301}' | '\u{302}' | '\u{303}' | '\u{304}' | '\u{30c}'
+}
+
+fn is_tone(mark: Char) -> Bool {
+  claim result == is_tone_mark(mark)
+
+  mark is '\u{300}'..='\u{304}' | '\u{30c}'
+}
 
 pub fn is_apostrophe(char: Char) -> Bool { char is '\'' | '’' | 'ʼ' }
 
+// Each mark once, where it first came, with a line below as a dot below.
+spec fn tidied(marks: [Char]) -> [Char] {
+  last = marks.last() else return []
+  before = tidied(marks[..marks.size - 1])
+  mark = if last == '\u{329}' { '\u{323}' } else { last }
+  if before.has(mark) { before } else { before + [mark] }
+}
+
 // The order is kept, since grave then acute is a different tune from acute then grave.
 fn standard_marks(marks: [Char]) -> List<Char> {
+  claim result == tidied(marks)
   claim every mark in marks { mark == line_below or result.has(mark) }
   claim result.has(dot_below) == (marks.has(dot_below) or marks.has(line_below))
   claim every mark in result {
@@ -84,10 +101,20 @@ fn has_yoruba_shape(letters: Str) -> Bool {
   true
 }
 
+spec fn visible_chars(text: Str) -> [Char] {
+  text.chars.remaining().filter(char => not unicode.is_default_ignorable(char))
+}
+
 // Has Python separate the word, and checks that it neither lost nor added anything.
 fn separate(written: Str) -> List<Letter> {
+  claim last Marks.separate(word) returned answer
+    and answer == result
+    and word.chars.remaining() == visible_chars(written)
+
   var visible = "", rejoined = ""
   for char in written.chars {
+    invariant visible.chars.remaining() + visible_chars(_rest) == visible_chars(written)
+
     if not unicode.is_default_ignorable(char) { visible.push_char(char) }
   }
 
@@ -104,11 +131,35 @@ fn separate(written: Str) -> List<Letter> {
   parts
 }
 
+// A letter apart from its case, or the shape of an apostrophe.
+spec fn folded(base: Char) -> Char {
+  if base is '\'' | '’' | 'ʼ' { '\'' } else { unicode.lower_char(base) }
+}
+
+// Each letter, and then its marks.
+spec fn spelled(parts: [Letter]) -> [Char] {
+  parts.flat_map(part => [folded(part.base)] + tidied(part.marks))
+}
+
+spec fn Form.is_made_of(self, parts: [Letter]) -> Bool {
+  @bare.chars.remaining() == parts.map(part => part.base)
+    and @letters.chars.remaining() == parts.map(part => folded(part.base))
+    and @spelling.chars.remaining() == spelled(parts)
+    and @has_tone == parts.any(part => part.marks.any(mark => is_tone_mark(mark)))
+}
+
 pub fn Form.new(written: Str) -> Form {
   claim result.written == written
+  claim last separate(word) returned answer and word == written and result.is_made_of(answer)
 
+  parts = separate(written)
   var bare = "", letters = "", spelling = "", has_tone = false
-  for part in separate(written) {
+  for at, part in parts {
+    invariant bare.chars.remaining() == parts[..at].map(each => each.base)
+    invariant letters.chars.remaining() == parts[..at].map(each => folded(each.base))
+    invariant spelling.chars.remaining() == spelled(parts[..at])
+    invariant has_tone == parts[..at].any(each => each.marks.any(mark => is_tone_mark(mark)))
+
     base = if is_apostrophe(part.base) { '\'' } else { unicode.lower_char(part.base) }
     bare.push_char(part.base)
     letters.push_char(base)

@@ -35,6 +35,9 @@ table Tone | mark: Str {
   low      | "\u{300}"
   high     | "\u{301}"
   level    | "\u{304}"
+  falling  | "\u{302}"
+  rising   | "\u{30c}"
+  doubled  | "\u{303}"
 }
 
 data Sound { base: Base, tone: Tone, has_dot: Bool }
@@ -64,6 +67,36 @@ test "two words have one spelling exactly if they sound the same" (
   second = Form(typed(before + [b], other))
   expect (first.spelling == second.spelling) == (a == b)
   expect (first.letters == second.letters) == (a.base == b.base)
+}
+
+test "each tone is a spelling of its own, with or without an underdot" {
+  typing = Typing { is_composed: each(false, true), is_tone_first: true, uses_line: false }
+  var spellings = Set<Text>()
+  for tone in Tone.all {
+    for has_dot in [false, true] {
+      form = Form(typed([Sound { base: :o, tone, has_dot }], typing))
+      expect form.has_tone == (tone is not :mid)
+      expect form.has_marks() == (has_dot or tone is not :mid)
+      expect spellings.add(form.spelling)
+    }
+  }
+}
+
+test "other marks aren't tones" {
+  form = Form(each("ẹ", "e\u{329}", "ë", "ç", "ă", "å", "ż", "e\u{305}"))
+  expect form.has_marks() and not form.has_tone
+}
+
+// Stet's own Unicode tables are the reference for Python's.
+test "Python takes the marks off every Latin letter, and puts them in one order" {
+  (first, end) = each((0xc0, 0x250), (0x1e00, 0x1f00))
+  for code in first..end {
+    letter = Char.of(u32(code)) else panic("not a character")
+    for written in ["{letter}", "{letter}\u{301}\u{323}"] {
+      chars = unicode.nfd(written).char_list()
+      expect separate(written) == [Letter { base: chars[0], marks: chars[1..] }]
+    }
+  }
 }
 
 test "a bare word keeps its case and its apostrophe" {
