@@ -1,4 +1,6 @@
 // Decides when two written words are the same spelling, and when they only share their letters.
+part proofs/forms
+
 import unicode
 import ./marks { Letter, Marks }
 
@@ -67,6 +69,7 @@ spec fn tidied(marks: [Char]) -> [Char] {
 // The order is kept, since grave then acute is a different tune from acute then grave.
 fn standard_marks(marks: [Char]) -> List<Char> {
   claim result == tidied(marks)
+  claim if marks.all_distinct(mark => mark) and not marks.has(line_below) { result == marks }
   claim every mark in marks { mark == line_below or result.has(mark) }
   claim result.has(dot_below) == (marks.has(dot_below) or marks.has(line_below))
   claim every mark in result {
@@ -169,4 +172,44 @@ pub fn Form.new(written: Str) -> Form {
   }
 
   Form { written, bare, letters, spelling, has_tone, is_yoruba: has_yoruba_shape(letters) }
+}
+
+// Unicode's block of combining accents, which has every tone and underdot.
+spec fn is_accent(char: Char) -> Bool { char is '\u{300}'..='\u{36f}' }
+
+// No accent was taken for a letter, or anything else for a mark.
+spec fn are_accented_letters(parts: [Letter]) -> Bool {
+  every part in parts {
+    not is_accent(folded(part.base)) and every mark in part.marks { is_accent(mark) }
+  }
+}
+
+spec fn are_marked_alike(a: [Letter], b: [Letter]) -> Bool {
+  a.size == b.size and every at in 0..a.size {
+    folded(a[at].base) == folded(b[at].base) and tidied(a[at].marks) == tidied(b[at].marks)
+  }
+}
+
+// Two words have one spelling exactly if they have the same letters, with the same marks on each.
+pub proof fn only_the_same_marks_are_merged(
+  a: Form,
+  a_parts: [Letter],
+  b: Form,
+  b_parts: [Letter],
+) {
+  require a.is_made_of(a_parts), are_accented_letters(a_parts)
+  require b.is_made_of(b_parts), are_accented_letters(b_parts)
+  claim (a.spelling == b.spelling) == are_marked_alike(a_parts, b_parts)
+
+  same_chars_same_text(a.spelling, b.spelling)
+  spelling_shows_each_letter(a_parts, b_parts)
+}
+
+// The claims on cards and suggestions call `has_marks`, so it has to mean what it says.
+pub proof fn has_marks_if_a_letter_does(form: Form, parts: [Letter]) {
+  require form.is_made_of(parts)
+  claim form.has_marks() == parts.any(part => part.marks.size > 0)
+
+  same_chars_same_text(form.spelling, form.letters)
+  marks_make_a_spelling_longer(parts)
 }
