@@ -43,10 +43,52 @@ fn Selection.includes(self, number: Int, mail: Mail) -> Bool {
     and mentions_any(mail.subject, @subjects)
 }
 
+spec fn Message.is_made_from(self, mail: Mail) -> Bool {
+  @sender == mail.sender
+    and @date == mail.date
+    and @subject == mail.subject
+    and mail.body is :text(text)
+    and @body == quoting.own_words(text)
+}
+
+// Spelled out, so that it doesn't depend on how `select` looks for a copy.
+spec fn is_copy(a: Mail, b: Mail) -> Bool {
+  a.sender == b.sender and a.date == b.date and a.subject == b.subject and a.body == b.body
+}
+
 // A message that was supplied twice is kept once, so that it isn't counted twice as evidence.
 pub fn select(all_mail: [Mail], selection: Selection) -> Selected {
+  // Each message is one that was asked for, under its own number.
+  claim every message in result.messages {
+    all_mail.get(message.number - 1) is some(mail)
+      and selection.includes(message.number, mail)
+      and message.is_made_from(mail)
+  }
+
+  // None that was asked for is lost, unless it's reported or an exact copy is kept.
+  claim every at, mail in all_mail {
+    if selection.includes(at + 1, mail) {
+      if mail.body is :text(_) {
+        any kept in result.messages { is_copy(all_mail[kept.number - 1], mail) }
+      } else {
+        any skipped in result.unreadable { skipped.number == at + 1 }
+      }
+    }
+  }
+
+  // None is counted twice.
+  claim result.messages.all_distinct(message => all_mail[message.number - 1])
+
   var selected = Selected {}, seen = Set<Mail>()
   for at, mail in all_mail {
+    invariant every kept in selected.messages {
+      1 <= kept.number <= at and seen.has(all_mail[kept.number - 1])
+    }
+
+    invariant every known in seen {
+      any kept in selected.messages { is_copy(all_mail[kept.number - 1], known) }
+    }
+
     number = at + 1
     if not selection.includes(number, mail) { continue }
 

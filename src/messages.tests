@@ -15,6 +15,24 @@ test "a second copy of a message counts only if the first isn't selected" {
   expect numbers(Selection { numbers: ranges("2,4") }) == [2, 4]
 }
 
+test "a message that differs from another in any way isn't a copy" {
+  first = Mail { sender: "Màmá", date: "2026-03-14", subject: "Ilé", body: :text("Ọkọ̀ dé.") }
+  second = each(
+    Mail { ..first, sender: "Bàbá" },
+    Mail { ..first, date: "2026-03-15" },
+    Mail { ..first, subject: "Oko" },
+    Mail { ..first, body: :text("Ọkọ́ dé.") },
+  )
+  expect select([first, second, first], Selection {}).messages.map(each => each.number) == [1, 2]
+}
+
+test "a filter looks only at its own header, and a range includes both of its ends" {
+  expect numbers(Selection { senders: ["ile"] }).is_empty()
+  expect numbers(Selection { subjects: ["mama"] }).is_empty()
+  expect numbers(Selection { numbers: ranges("2-3") }) == [2, 3]
+  expect numbers(Selection { numbers: ranges("3, 1") }) == [1, 3]
+}
+
 test "senders and subjects match without case or marks" {
   expect numbers(Selection { senders: ["mama"] }) == [1, 3]
   expect numbers(Selection { senders: ["nobody", "BÀBÁ"] }) == [2]
