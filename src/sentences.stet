@@ -26,6 +26,11 @@ pub type Sentence {
 }
   claim every word in @words { is_written_in(@text, word) }
 
+  // Mail with no marks is never taken for mail in the middle tone.
+  claim if @kind is :marked {
+    any word in @words { word.form.has_marks() }
+  }
+
 // Whether the word shows how the family spells it.
 pub fn Sentence.attests(self, form: Form) -> Bool {
   // The index's claims call this, so they would still hold if it turned every word down.
@@ -48,6 +53,11 @@ const english_words: Set<Text> = Set.of([
 data Census { words: Int = 0, yoruba: Int = 0, marked: Int = 0, has_tone: Bool = false }
 
 fn Census.of(words: [Word]) -> Census {
+  claim if result.has_tone { result.yoruba > 0 }
+  claim if result.marked > 0 {
+    any word in words { word.form.has_marks() }
+  }
+
   var census = Census {}
   for at, word in words {
     form = word.form
@@ -92,6 +102,10 @@ pub fn Analyzer.new() -> Analyzer { Analyzer {} }
 
 pub fn Analyzer.words(edit self, text: Str) -> List<Word> {
   claim every word in result { is_written_in(text, word) }
+  claim result.size == splitting.words(text).size
+  claim every at, span in splitting.words(text) {
+    result[at].start == span.start and result[at].end() == span.end
+  }
 
   var words = List<Word>()
   for span in splitting.words(text) {
@@ -104,6 +118,9 @@ pub fn Analyzer.words(edit self, text: Str) -> List<Word> {
 }
 
 pub fn Analyzer.sentences(edit self, message: Frozen<Message>) -> List<Frozen<Sentence>> {
+  claim result.map(sentence => sentence.text) == splitting.sentences(message.body)
+  claim every sentence in result { sentence.message == message }
+
   var drafts = List<(Text, List<Word>)>(), whole = Census {}
   for text in splitting.sentences(message.body) {
     words = @words(text)
@@ -122,6 +139,20 @@ pub fn Analyzer.sentences(edit self, message: Frozen<Message>) -> List<Frozen<Se
 }
 
 pub fn of_messages(messages: [Message]) -> List<Frozen<Sentence>> {
+  // Each sentence is from the message that it names.
+  claim every sentence in result {
+    any message in messages {
+      sentence.message.value == message and splitting.sentences(message.body).has(sentence.text)
+    }
+  }
+
+  // None is left out.
+  claim every message in messages {
+    every text in splitting.sentences(message.body) {
+      any sentence in result { sentence.message.value == message and sentence.text == text }
+    }
+  }
+
   var analyzer = Analyzer(), sentences = List<Frozen<Sentence>>()
   for message in messages { sentences.append(analyzer.sentences(Frozen.of(message))) }
   sentences
