@@ -34,10 +34,15 @@ pub fn Form.completes(self, typed: Form) -> Bool {
   claim if @letters == typed.letters and not typed.has_marks() { result }
 
   if @letters != typed.letters { return false }
-  if not typed.has_marks() { return true }
+  not typed.has_marks() or has_in_order(@spelling, typed.spelling)
+}
 
-  var missing = typed.spelling[..]
-  for char in @spelling.chars {
+fn has_in_order(text: Str, wanted: Str) -> Bool {
+  claim never panics
+  claim terminates
+
+  var missing = wanted
+  for char in text.chars {
     var rest = missing
     if rest.next_char() == char { missing = rest }
   }

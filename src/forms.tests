@@ -109,6 +109,24 @@ test "a spelling completes a word if it has all of the marks that were typed" {
   expect not Form("ọko").completes(Form("okọ"))
 }
 
+test "a typed mark has to be on the same letter of the spelling" {
+  typing = Typing { is_composed: true, is_tone_first: false, uses_line: false }
+  sounds = [Tone.mid, :low, :high].flat_map(tone => [
+    Sound { base: :o, tone, has_dot: false },
+    Sound { base: :o, tone, has_dot: true },
+  ])
+  words = sounds.flat_map(first => sounds.map(second => [first, second]))
+  for full in words {
+    for partial in words {
+      fits = [0, 1].all(
+        at => (full[at].has_dot or not partial[at].has_dot)
+          and (partial[at].tone is :mid or partial[at].tone == full[at].tone)
+      )
+      expect Form(typed(full, typing)).completes(Form(typed(partial, typing))) == fits
+    }
+  }
+}
+
 test "most English words don't have a Yoruba shape" {
   expect Form(each("gbogbo", "ń", "ǹkan", "n'ílé", "òrom̀bó", "sho", "Ìbàdàn")).is_yoruba
   expect not Form(each("the", "café", "Sam", "is", "don't", "ok\u{fffd}")).is_yoruba

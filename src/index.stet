@@ -7,6 +7,7 @@ import ./sentences { Sentence, Word }
 pub type Sighting { pub readonly sentence: Frozen<Sentence>, pub readonly at: Size }
   claim @at < @sentence.words.size
   claim @sentence.words[@at].form.has_tone or @sentence.kind is :marked
+  claim @sentence.attests(@sentence.words[@at].form)
 
 pub fn Sighting.of(sentence: Frozen<Sentence>, at: Size) -> Sighting? {
   word = try sentence.words.get(at)
@@ -168,6 +169,26 @@ pub fn Index.sighting_count(self, letters: Str) -> Int {
   spellings.sum(spelling => spelling.total)
 }
 
+pub spec fn Index.has_no_spelling_for(self, typed: Form) -> Bool {
+  every sentence in @mail {
+    every word in sentence.words {
+      not (sentence.attests(word.form) and word.form.completes(typed))
+    }
+  }
+}
+
+pub spec fn Index.has_several_spellings_for(self, typed: Form) -> Bool {
+  any one: Form {
+    any other: Form {
+      @knows(one)
+        and one.completes(typed)
+        and @knows(other)
+        and other.completes(typed)
+        and one.spelling != other.spelling
+    }
+  }
+}
+
 // Returns each spelling that `typed` might stand for, the likeliest first. Ties keep the order of
 // the mail.
 pub fn Index.suggest(self, typed: Form, neighbors: Neighbors) -> List<Suggestion> {
@@ -185,6 +206,17 @@ pub fn Index.suggest(self, typed: Form, neighbors: Neighbors) -> List<Suggestion
       any each in result { is_spelled_like(each.example.form(), form) }
     }
   }
+
+  // Marks that were typed rule out the spellings that lack them, and no others.
+  claim every each in result { each.example.form().completes(typed) }
+  claim every form: Form {
+    if @knows(form) and form.completes(typed) {
+      any each in result { is_spelled_like(each.example.form(), form) }
+    }
+  }
+
+  claim if @has_no_spelling_for(typed) { result.size == 0 }
+  claim if @has_several_spellings_for(typed) { result.size > 1 }
 
   spellings = @by_letters.get(typed.letters) else return []
   var suggestions = spellings.filter_map(each => if each.first.form().completes(typed) {
