@@ -1,7 +1,7 @@
 // Finds the unmarked words that only the family can settle.
 import ./index { Index, Support }
 import ./readings { Reading }
-import ./sentences { Sentence }
+import ./sentences { Sentence, Word }
 
 // In the order that they're worth asking. An unconfirmed word has one spelling in the mail, but
 // never beside the same words, so it may be another word that nobody has marked yet.
@@ -24,11 +24,57 @@ fn best_support(reading: Reading) -> Support {
   reading.suggestions.first()?.support else Support { total: 0 }
 }
 
+spec fn needs_asking(index: Index, sentence: Sentence, word: Word) -> Bool {
+  readings.is_unmarked(sentence, word)
+    and (index.has_several_spellings_for(word.form)
+      or (word.form.is_yoruba and index.has_no_spelling_for(word.form)))
+}
+
+spec fn Question.is_true_to(self, index: Index) -> Bool {
+  index.mail.has(@sentence)
+    and (any word in @sentence.words { word.form == @reading.form })
+    and @reading.is_true_to(index)
+    and (@doubt is :no_spelling) == (@reading.suggestions.size == 0)
+    and (@doubt is :several_spellings) == (@reading.suggestions.size > 1)
+}
+
+spec fn are_sound(by_word: Map<Text, Question>, index: Index) -> Bool {
+  every spelling, question in by_word {
+    question.reading.form.spelling == spelling and question.is_true_to(index)
+  }
+}
+
+spec fn is_covered(sentence: Sentence, by_word: Map<Text, Question>, index: Index) -> Bool {
+  every word in sentence.words {
+    if needs_asking(index, sentence, word) { by_word.has(word.form.spelling) }
+  }
+}
+
 // Returns one question for each word, about the use that the mail says least about.
 pub fn to_ask(index: Index) -> List<Question> {
+  claim every sentence in index.mail {
+    every word in sentence.words {
+      if needs_asking(index, sentence, word) {
+        any question in result { question.reading.form.spelling == word.form.spelling }
+      }
+    }
+  }
+
+  claim every question in result { question.is_true_to(index) }
+
   var by_word = Map<Text, Question>()
-  for sentence in index.mail {
-    for reading in readings.of_sentence(index, sentence) {
+  for done, sentence in index.mail {
+    invariant are_sound(by_word, index)
+    invariant every earlier in index.mail[..done] { is_covered(earlier, by_word, index) }
+
+    found = readings.of_sentence(index, sentence)
+    for at, reading in found {
+      invariant are_sound(by_word, index)
+      invariant every earlier in index.mail[..done] { is_covered(earlier, by_word, index) }
+      invariant every each in found[..at] {
+        each.suggestions.size == 1 or by_word.has(each.form.spelling)
+      }
+
       doubt = doubt_about(reading) else continue
       asked = Question { doubt, sentence, reading, places: 0 }
       edit kept = by_word.get_or_insert(reading.form.spelling, asked)

@@ -19,6 +19,24 @@ test "a word is asked about where its neighbors don't help" {
   expect asked(["Ó ra ọkọ̀. Ọkọ́ dé.", "O ra oko. Oko?"]) == ["Oko several_spellings 2: Oko?"]
 }
 
+test "a word with underdots alone is asked about, with the spellings that have them" {
+  expect asked(["Ó ra ọkọ̀. Ọkọ́ dé. Ó wà ní oko.", "Ọkọ ṣiṣẹ."])
+    == ["Ọkọ several_spellings 1: Ọkọ ṣiṣẹ.", "ṣiṣẹ no_spelling 1: Ọkọ ṣiṣẹ."]
+}
+
+test "a word with a tone isn't asked about, even in an unmarked sentence" {
+  expect asked(["Fe ra ọkọ̀."]) == ["Fe no_spelling 1: Fe ra ọkọ̀.", "ra no_spelling 1: Fe ra ọkọ̀."]
+}
+
+test "a word with one spelling is settled by either neighbor" {
+  expect asked(["Bàbá rà.", "Baba ra."]).is_empty()
+}
+
+test "a foreign word is asked about if the family has marked it" {
+  expect asked(["Bàbá rí Sám.", "Baba ri. Baba ri o, Sam."]).filter(each => each.starts_with("Sam"))
+    == ["Sam unconfirmed 1: Baba ri o, Sam."]
+}
+
 test "marked sentences and English raise no questions" {
   expect asked(["Mo lọ sí oko. Please write to me when you arrive."]).is_empty()
 }

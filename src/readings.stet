@@ -5,13 +5,42 @@ import ./sentences { Analyzer, Sentence, Word }
 
 pub data Reading { form: Frozen<Form>, suggestions: List<Suggestion> }
 
+// It offers only the mail's spellings of the word, and doesn't hide that there are none or several.
+pub spec fn Reading.is_true_to(self, index: Index) -> Bool {
+  (every each in @suggestions {
+    index.mail.has(each.example.sentence) and each.example.form().completes(@form)
+  })
+    and (if index.has_no_spelling_for(@form) { @suggestions.size == 0 })
+    and (if index.has_several_spellings_for(@form) { @suggestions.size > 1 })
+}
+
+// Underdots alone don't settle a word. This doesn't call `leaves_open`, so that it checks it.
+pub spec fn is_unmarked(sentence: Sentence, word: Word) -> Bool {
+  sentence.kind is :unmarked and not word.form.has_tone
+}
+
 fn reading(index: Index, words: [Word], at: Size) -> Reading {
+  require at < words.size
+  claim result.form == words[at].form and result.is_true_to(index)
+
   form = words[at].form
   Reading { form, suggestions: index.suggest(form, Neighbors.of(words, at)) }
 }
 
 // Leaves out a foreign word, unless the family has marked it somewhere, as they may a name.
 pub fn of_sentence(index: Index, sentence: Sentence) -> List<Reading> {
+  claim every each in result {
+    each.is_true_to(index)
+      and any word in sentence.words { word.form == each.form and is_unmarked(sentence, word) }
+  }
+
+  claim every word in sentence.words {
+    if is_unmarked(sentence, word)
+        and (word.form.is_yoruba or index.has_several_spellings_for(word.form)) {
+      any each in result { each.form == word.form }
+    }
+  }
+
   var readings = List<Reading>()
   for at, word in sentence.words {
     if not sentence.leaves_open(word.form) { continue }
@@ -25,6 +54,8 @@ pub fn of_sentence(index: Index, sentence: Sentence) -> List<Reading> {
 
 // Reads every word of a phrase that the learner typed.
 pub fn of_phrase(index: Index, phrase: Str) -> List<Reading> {
+  claim every each in result { each.is_true_to(index) }
+
   var analyzer = Analyzer()
   words = analyzer.words(phrase.words().list().join(" "))
   List.filled_by(words.size, at => reading(index, words, at))
