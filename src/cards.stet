@@ -36,18 +36,95 @@ pub fn Card.prompt(self) -> Text {
 // The writer's own brackets would look like the card's.
 fn plain_gap(gap: Str) -> Text { gap.replace("[", "(").replace("]", ")") }
 
-fn wording(sentence: Sentence) -> Text { sentence.words.map(word => word.form.letters).join(" ") }
+fn wording(sentence: Sentence) -> List<Text> { sentence.words.map(word => word.form.letters) }
+
+spec fn has_same_words(a: Sentence, b: Sentence) -> Bool {
+  a.words.size == b.words.size
+    and every at in 0..a.words.size { a.words[at].form.letters == b.words[at].form.letters }
+}
+
+// Nowhere in the mail is this word of this sentence spelled another way.
+spec fn is_undisputed(mail: [Frozen<Sentence>], sentence: Sentence, at: Int) -> Bool {
+  0 <= at < sentence.words.size and every other in mail {
+    if has_same_words(other, sentence) and other.attests(other.words[at].form) {
+      other.words[at].form.spelling == sentence.words[at].form.spelling
+    }
+  }
+}
+
+spec fn Card.is_fair(self, mail: [Frozen<Sentence>]) -> Bool {
+  mail.has(@answer.sentence) and is_undisputed(mail, @answer.sentence, @answer.at)
+}
+
+spec fn deserves_card(mail: [Frozen<Sentence>], sentence: Sentence, at: Int) -> Bool {
+  is_undisputed(mail, sentence, at)
+    and sentence.kind is :marked
+    and sentence.words[at].form.has_marks()
+    and sentence.words[at].form.is_yoruba
+}
+
+spec fn covers(cards: [Card], mail: [Frozen<Sentence>], sentence: Sentence) -> Bool {
+  every at, word in sentence.words {
+    if deserves_card(mail, sentence, at) {
+      any card in cards { card.answer.form().spelling == word.form.spelling }
+    }
+  }
+}
 
 // If the same words were marked in two ways, the learner could only guess which one a card wants.
+fn agreed_card(alike: [Frozen<Sentence>], at: Size) -> Card? {
+  proved require every a in alike {
+    at < a.words.size and every b in alike { has_same_words(a, b) }
+  }
+
+  claim if result is some(card) { card.answer.at == at and card.is_fair(alike) }
+  claim every sentence in alike {
+    if deserves_card(alike, sentence, at) {
+      result is some(card) and card.answer.form().spelling == sentence.words[at].form.spelling
+    }
+  }
+
+  sightings = alike.filter_map(sentence => Sighting.of(sentence, at))
+  if sightings.any(each => each.form().spelling != sightings[0].form().spelling) { return none }
+  sightings.filter_map(Card.of).first()
+}
+
+spec fn is_group_in(alike: [Frozen<Sentence>], mail: [Frozen<Sentence>]) -> Bool {
+  alike.size > 0
+    and (every a in alike { mail.has(a) and has_same_words(a, alike[0]) })
+    and every other in mail {
+      if has_same_words(other, alike[0]) { alike.has(other) }
+    }
+}
+
 fn undisputed_cards(sentences: [Frozen<Sentence>]) -> List<Card> {
-  claim every card in result { sentences.has(card.answer.sentence) }
+  claim every card in result { card.is_fair(sentences) }
+  claim every sentence in sentences { covers(result, sentences, sentence) }
 
   var cards = List<Card>()
-  for _, alike in sentences.group_by(sentence => wording(sentence)) {
+  groups = sentences.group_by(sentence => wording(sentence))
+  for _, alike in groups {
+    invariant every card in cards { card.is_fair(sentences) }
+    invariant every done, group in groups {
+      _rest.has(done) or every sentence in group { covers(cards, sentences, sentence) }
+    }
+
+    prove is_group_in(alike, sentences)
+    spec before = cards
     for at in 0..alike[0].words.size {
-      sightings = alike.filter_map(sentence => Sighting.of(sentence, at))
-      if sightings.any(each => each.form().spelling != sightings[0].form().spelling) { continue }
-      if sightings.filter_map(Card.of).first() is some(card) { cards.push(card) }
+      invariant every card in cards { card.is_fair(sentences) }
+      invariant every card in before { cards.has(card) }
+      invariant every sentence in alike {
+        every done in 0..at {
+          if deserves_card(sentences, sentence, done) {
+            any card in cards {
+              card.answer.form().spelling == sentence.words[done].form.spelling
+            }
+          }
+        }
+      }
+
+      if agreed_card(alike, at) is some(card) { cards.push(card) }
     }
   }
 
@@ -59,18 +136,31 @@ fn Card.awkwardness(self) -> Int { (@answer.sentence.words.size - ideal_word_cou
 // Returns a card for each spelling. Words with the most spellings come first, and then the
 // commonest.
 pub fn deck(index: Index) -> List<Card> {
-  claim every card in result { index.mail.has(card.answer.sentence) }
+  // Each card is from the mail, and the mail gives it no other answer.
+  claim every card in result { card.is_fair(index.mail) }
+
+  // Each spelling that could have a card has exactly one.
+  claim every sentence in index.mail { covers(result, index.mail, sentence) }
+  claim result.all_distinct(card => card.answer.form().spelling)
 
   var best = Map<Text, Card>()
-  for card in undisputed_cards(index.mail) {
-    invariant every _, kept in best { index.mail.has(kept.answer.sentence) }
+  candidates = undisputed_cards(index.mail)
+  for at, card in candidates {
+    invariant every spelling, kept in best {
+      kept.is_fair(index.mail) and kept.answer.form().spelling == spelling
+    }
+
+    invariant every earlier in candidates[..at] { best.has(earlier.answer.form().spelling) }
 
     edit kept = best.get_or_insert(card.answer.form().spelling, card)
     if card.awkwardness() < kept.awkwardness() { kept = card }
   }
 
-  best.values().sorted_by(card => {
+  cards = best.values().sorted_by(card => {
     letters = card.answer.form().letters
     (-index.spelling_count(letters), -index.sighting_count(letters))
   })
+
+  proof permutation_distinct(cards, best.values(), card => card.answer.form().spelling)
+  cards
 }

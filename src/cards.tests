@@ -18,6 +18,20 @@ test "words that were marked in two ways give no card" {
   expect cards(["Mo rí ọkọ̀.", "Mo rí ọkọ́!"]) == ["Mo [ri] oko. = rí"]
 }
 
+test "the middle tone disputes a word, but an unmarked sentence or another encoding doesn't" {
+  expect cards(["Ó rí ọkọ̀.", "Ó rí oko."]) == ["[O] ri oko. = Ó", "O [ri] oko. = rí"]
+  other = each("Mo ri oko.", "MO RI\u{301} O\u{329}KÒ\u{329}!")
+  expect cards(["Mo rí ọkọ̀.", other]) == ["Mo [ri] oko. = rí", "Mo ri [oko]. = ọkọ̀"]
+}
+
+test "a disputed spelling still gets a card from another sentence" {
+  expect cards(["Mo rí ọkọ̀.", "Mo rí ọkọ́.", "Ọkọ̀ dé."]).has("[Oko] de. = Ọkọ̀")
+}
+
+test "a foreign word isn't an answer, even in a marked sentence" {
+  expect cards(["Mo lọ sí café."]) == ["Mo [lo] si cafe. = lọ", "Mo lo [si] cafe. = sí"]
+}
+
 test "a word with rival spellings comes first, and a fuller sentence is preferred" {
   expect cards(["Ó dé. Ọkọ̀ dé ni. Ọkọ́ dé."]) == [
     "[Oko] de ni. = Ọkọ̀",
