@@ -22,9 +22,13 @@ fn Card.of(answer: Sighting) -> Card? {
 
 // The sentence without its marks, with the word to be marked in brackets.
 pub fn Card.prompt(self) -> Text {
+  claim result.contains("[{@answer.form().bare}]")
+
   sentence = @answer.sentence
   var prompt = "", done = 0
   for at, word in sentence.words {
+    invariant at <= @answer.at or prompt.contains("[{@answer.form().bare}]")
+
     prompt.add(plain_gap(sentence.text[done..word.start]))
     prompt.add(if at == @answer.at { "[{word.form.bare}]" } else { word.form.bare })
     done = word.end()

@@ -57,3 +57,53 @@ test "a card's answer is the word that its sentence had in the brackets" (
     expect all.count(other => other.answer.form().spelling == card.answer.form().spelling) == 1
   }
 }
+
+// Pieces of a sentence, and what a prompt should show for each.
+table Spelled | written: Str             | bare: Str {
+  vehicle     | "ọkọ̀"                    | "oko"
+  lined       | "O\u{329}k\u{f2}\u{329}" | "Oko"
+  decomposed  | "i\u{300}we\u{301}"      | "iwe"
+  capitals    | "ṢÉ"                     | "SE"
+  elided      | "n’ílé"                  | "n’ile"
+  soft_hyphen | "bà\u{ad}bá"             | "baba"
+  middle_tone | "mi"                     | "mi"
+}
+
+table Gap | written: Str   | shown: Str {
+  space   | " "            | " "
+  comma   | ", "           | ", "
+  hyphen  | "-"            | "-"
+  quotes  | "” “"          | "” “"
+  bracket | "] ["          | ") ("
+  number  | " [2nd] "      | " (2nd) "
+  address | " ade@oko.ng " | " ade@oko.ng "
+  garbled | " l&#7885; "   | " l&#7885; "
+  emoji   | " ❤\u{fe0f} "  | " ❤\u{fe0f} "
+}
+
+type Pieces = List<(Gap, Spelled)> where it.size <= 8
+
+test "a prompt is its sentence without the marks, with brackets only around the answer" (
+  pieces: Pieces,
+  is_bracketed: Bool,
+) {
+  opening = "Ó tí dé sí ilé wá ní àná"  // This has enough marks for the whole sentence.
+  (open, close) = if is_bracketed { ("[", "]!") } else { ("", "") }
+  rest = pieces.map(((gap, word)) => gap.written + word.written).join("")
+  sentence = samples.mail(["{open}{opening}{rest}{close}"])[0]
+  for asked in 0..pieces.size {
+    var shown = ""
+    for at, (gap, word) in pieces {
+      shown.add(gap.shown + if at == asked { "[{word.bare}]" } else { word.bare })
+    }
+
+    answer = Sighting.of(sentence, asked + 8) else panic("the word isn't a spelling")
+    expect answer.form().written == pieces[asked].1.written
+    if Card.of(answer) is some(card) {
+      expected = "O ti de si ile wa ni ana{shown}"
+      expect card.prompt() == if is_bracketed { "({expected})!" } else { expected }
+    } else {
+      expect pieces[asked].1 is :middle_tone
+    }
+  }
+}
