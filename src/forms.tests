@@ -132,6 +132,16 @@ test "most English words don't have a Yoruba shape" {
   expect not Form(each("the", "café", "Sam", "is", "don't", "ok\u{fffd}")).is_yoruba
 }
 
+test "every Yoruba syllable has a Yoruba shape" {
+  for consonant in " b d f g gb h j k l m n p r s ṣ t w y".split(' ') {
+    for vowel in "a e ẹ i o ọ u an ẹn in ọn un".split(' ') {
+      expect Form(consonant + vowel).is_yoruba
+    }
+  }
+
+  expect Form(each("ḿ", "ǹ")).is_yoruba
+}
+
 test "any text can be separated" (text: Text) { expect Form(text).written == text }
 
 test "an answer from Python that drops a mark is caught" {

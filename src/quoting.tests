@@ -9,6 +9,9 @@ test "an earlier message under a heading is dropped" {
     "---------- Forwarded message ---------",
     "Begin forwarded message:",
     "From: Sam\nSent: Monday",
+    "From: Sam\nDate: Monday",
+    "From: Sam\nTo: Màmá",
+    "From: Sam\nSubject: Oko",
     "On Monday, Sam wrote:",
   )
   expect own_words("Rárá.\n{heading}\n\nOkò mi.") == "Rárá.\n"
@@ -16,4 +19,5 @@ test "an earlier message under a heading is dropped" {
 
 test "a signature isn't a heading" {
   expect own_words("From: Màmá\n\nÓ dàbọ̀.") == "From: Màmá\n\nÓ dàbọ̀.\n"
+  expect own_words("Ó dàbọ̀.\nFrom: Màmá") == "Ó dàbọ̀.\nFrom: Màmá\n"
 }

@@ -1,10 +1,15 @@
-import ./samples
+import unicode
+import ./samples { Sample }
 
 fn kinds(body: Str) -> List<Kind> { samples.mail([body]).map(sentence => sentence.kind) }
 
 fn attested(body: Str) -> List<Text> {
   sentence = samples.mail([body])[0]
   sentence.words.filter(word => sentence.attests(word.form)).map(word => word.form.written)
+}
+
+fn spellings_by_sentence(body: Str) -> List<(Kind, List<Text>)> {
+  samples.mail([body]).map(each => (each.kind, each.words.map(word => word.form.spelling)))
 }
 
 test "one message can have each kind of sentence" {
@@ -29,4 +34,24 @@ test "a word without a tone is a spelling only in a marked sentence" {
   expect attested("Mo lọ sí oko pẹ̀lú Sam.") == ["Mo", "lọ", "sí", "oko", "pẹ̀lú"]
   expect attested("Mo lọ si oko pelu Adébáyọ̀.") == ["Adébáyọ̀"]
   expect attested("The word for car is ọkọ̀, not oko.") == ["ọkọ̀"]
+}
+
+test "names don't count for or against a sentence" {
+  expect kinds("Mo lọ sí Stratford Upon Avon.") == [:marked]
+  expect kinds("Mo ri ilé Adébáyọ̀ Ọláìyá.") == [:unmarked]
+}
+
+test "a marked word isn't taken for the English one with its letters" {
+  expect kinds("Ó ṣéé gbé. Ṣéé ṣéé?") == [:marked, :marked]
+}
+
+test "only a message's Yoruba sentences can vouch for another" {
+  expect kinds("The words are ọkọ̀ and ọkọ́, I think. Ọkọ mi.") == [:not_yoruba, :unmarked]
+}
+
+test "a message is read the same way in any encoding" (lines: List<List<Sample>>) {
+  body = lines.map(line => line.map(word => word.written).join(" ")).join("\n")
+  decomposed = unicode.nfd(body)
+  other = each(unicode.nfc(body), decomposed, decomposed.replace("\u{323}", "\u{329}"))
+  expect spellings_by_sentence(other) == spellings_by_sentence(body)
 }

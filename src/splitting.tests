@@ -44,3 +44,24 @@ test "words are in order, and don't overlap" (sentence: Text) {
 test "the pieces of a garbled word aren't words" {
   expect word_texts("Ó ?eré l&#7885;&#769;nàá bí?” ni??") == ["Ó", "bí", "ni"]
 }
+
+test "a word stays whole, whichever accent it has and however that's encoded" {
+  for code in 0x300..0x370 {
+    mark = Char.of(u32(code)) else panic("not a character")
+    for word in ["o{mark}ko{mark}", unicode.nfc("o{mark}ko{mark}")] {
+      expect word_texts("ra {word}, ni") == ["ra", word, "ni"]
+    }
+  }
+}
+
+test "a word is garbled if a mark follows its lost letter" {
+  expect word_texts("wo ọk?\u{300} www.oko.ng ni") == ["wo", "ni"]
+}
+
+test "an ellipsis ends a sentence" { expect sentences("Ó dé… ó lọ") == ["Ó dé…", "ó lọ"] }
+
+test "a line of 45 characters goes on, however many bytes they take" {
+  letter = each("o", "ọ", "o\u{323}\u{300}")
+  expect sentences("{letter.repeat(44)}\nNi").size == 2
+  expect sentences("{letter.repeat(45)}\nNi").size == 1
+}
