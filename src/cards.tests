@@ -107,3 +107,11 @@ test "a prompt is its sentence without the marks, with brackets only around the 
     }
   }
 }
+
+test "a card is from the sentence nearest to seven words, and the earlier of two as near" {
+  six = "Ọkọ̀ dé dé dé dé dé."
+  seven = "Ọkọ̀ dé dé dé dé dé dé."
+  eight = "Ọkọ̀ dé dé dé dé dé dé dé."
+  expect cards([six, eight, seven]).has("[Oko] de de de de de de. = Ọkọ̀")
+  expect cards([eight, six]).has("[Oko] de de de de de de de. = Ọkọ̀")
+}

@@ -155,3 +155,38 @@ test "questions name who to ask, and show each spelling's sentence" with scenari
       == prints("There's nothing to ask.")
   })
 }
+
+test "repeated picks add up, as far as the last message" with scenarios {
+  with_tool(() => {
+    listed = run_command("list testdata/family.mbox --pick 1 --pick 3").stdout
+    expect listed.lines()[1..].map(line => copy line[..3]) == ["  1", "  3"]
+  })
+}
+
+test "no command prints anything from a message that isn't selected" with scenarios {
+  command = each("list", "read", "lookup 'owo oko'", "cards", "cards --csv", "questions")
+  with_tool(() => {
+    everything = run_command("{command} testdata/family.mbox").stdout
+    ran = run_command("{command} testdata/family.mbox --pick 1,3")
+    traces = ["message 2", "baba@example.org", "ọkọ́", "ọwọ́"]
+    expect traces.any(trace => everything.contains(trace))
+    expect ran.exit_code == 0 and not traces.any(trace => ran.stdout.contains(trace))
+  })
+}
+
+test "no command prints the mail's control characters" with scenarios {
+  command = each("list", "read", "lookup baba", "cards", "cards --csv", "questions")
+  with_tool(() => {
+    printed = run_command("{command} testdata/hostile.mbox").stdout
+    expect printed.contains("\u{fffd}")
+    expect not printed.contains("\u{1b}") and not printed.contains("\u{202e}")
+  })
+}
+
+test "a reader that gives no answer stops the run" with scenarios {
+  MailReader.read.answer_next(:malformed)
+  with_tool(() => {
+    expect run_command("list testdata/family.mbox")
+      == refuses("testdata/family.mbox: the mail reader gave no answer")
+  })
+}
