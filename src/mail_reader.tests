@@ -31,6 +31,13 @@ test "every way of sending a text gives the same text, without attachments" {
   for each in mail { expect each.text() == "Ọkọ̀ ti dé." }
 }
 
+test "a missing or mistaken label doesn't garble the marks, and a hidden file isn't read" {
+  mail = opened(grants.readable("testdata/labels"))
+  expect mail.all(each => each.sender == "mama@example.org")
+  expect mail.map(each => each.text())
+    == List<Text>.filled(5, "Bàbá dé.") + ["unreadable: its text isn't valid utf-7"]
+}
+
 test "HTML keeps words apart, or together, as a reader sees them" {
   expect opened(grants.readable("testdata/layout.eml"))[0].text().words().list().join(" ")
     == "ọkọ̀ ọkọ́ ilé ọjà owó ọwọ́ Èkó Ó dé lánàá, Bàbá."

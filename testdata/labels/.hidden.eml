@@ -1,0 +1,3 @@
+From: mama@example.org
+
+Not to be read

@@ -1,0 +1,4 @@
+From: mama@example.org
+Content-Type: text/plain; charset=utf-7
+
+Baba +2D0-
