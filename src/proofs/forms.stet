@@ -47,9 +47,6 @@ proof fn accents_end_at_a_letter(a: [Char], after_a: [Char], b: [Char], after_b:
   require (every mark in a { is_accent(mark) }), after_a.size == 0 or not is_accent(after_a[0])
   require (every mark in b { is_accent(mark) }), after_b.size == 0 or not is_accent(after_b[0])
   claim a == b and after_a == after_b
-
-  if a.size < b.size { prove (a + after_a)[a.size] == b[a.size] }
-  if b.size < a.size { prove (b + after_b)[b.size] == a[b.size] }
 }
 
 proof fn marks_make_a_spelling_longer(parts: [Letter]) {
