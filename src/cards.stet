@@ -47,7 +47,7 @@ spec fn has_same_words(a: Sentence, b: Sentence) -> Bool {
     and every at in 0..a.words.size { a.words[at].form.letters == b.words[at].form.letters }
 }
 
-// Nowhere in the mail is this word of this sentence spelled another way.
+// No sentence with the same words spells this one of them another way.
 spec fn is_undisputed(mail: [Frozen<Sentence>], sentence: Sentence, at: Int) -> Bool {
   0 <= at < sentence.words.size and every other in mail {
     if has_same_words(other, sentence) and other.attests(other.words[at].form) {
@@ -67,6 +67,7 @@ spec fn deserves_card(mail: [Frozen<Sentence>], sentence: Sentence, at: Int) -> 
     and sentence.words[at].form.is_yoruba
 }
 
+// Each word of the sentence that deserves a card has one, though it may be from another sentence.
 spec fn covers(cards: [Card], mail: [Frozen<Sentence>], sentence: Sentence) -> Bool {
   every at, word in sentence.words {
     if deserves_card(mail, sentence, at) {

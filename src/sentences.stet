@@ -36,6 +36,7 @@ pub fn Sentence.attests(self, form: Form) -> Bool {
   // The index's claims call this, so they would still hold if it turned every word down.
   claim if form.has_tone { result }
   claim if @kind is :marked { result or not form.is_yoruba }
+  claim if result { form.has_tone or @kind is :marked }
 
   form.has_tone or (@kind is :marked and form.is_yoruba)
 }
