@@ -8,6 +8,9 @@
   uses them for the same letter, so here they count as one.
 - **Is quoted text part of a message?** Here it isn't. It may be the learner's own attempt, which
   mustn't come back to him as an answer.
+- **Which words does rule 5 cover?** Here it's those without a tone in an unmarked Yoruba sentence. A
+  Yoruba word in an English sentence isn't asked about, and nor is a bare word in a marked sentence, or
+  a foreign-looking one that nobody has marked.
 
 ## Rules that must always hold
 1. Every spelling that I'm offered was written in the mail that I selected, and I'm shown its sentence.
@@ -19,15 +22,16 @@
 
 ## Other rules
 Mail
-- Messages are numbered through all the sources in order, whatever is selected. A second copy of a message is left out.
+- Messages are numbered through all the sources in order, whatever is selected. A second copy of a message, with the same sender, day, subject and body, is left out.
 - A message has to match each kind of filter, and any one value of a repeated one. Case and marks are ignored.
 - Plain text is used in preference to its HTML twin. Attachments, forwarded messages and a Maildir's subfolders aren't read.
+- In HTML, a block ends a sentence and a picture separates words. A flowed line never runs on into a quote.
 - Text labeled ASCII, Latin-1 or Windows-1252 is read as UTF-8 if it's valid as that. Damaged text is never repaired.
 
 Words and sentences
 - A sentence ends at `.`, `!`, `?`, `…` or a blank line, or at a line of under 45 characters unless the next begins in lower case.
 - A hyphen separates words, and an apostrophe doesn't. Numbers, addresses and garbled words such as `?eré` are skipped.
-- Case, invisible characters and a mark that was typed twice don't make a new spelling. A spelling is shown as its sentence has it.
+- Case, invisible characters and a mark that was typed twice don't make a new spelling. A spelling is shown as its sentence has it, except that a control character is printed as `�`.
 - A sentence is Yoruba if more than half of its words have Yoruba syllables, not counting some common English ones.
 - It's marked if at least half of those words have a mark, and one that isn't capitalized has a tone. In a message that passes that test as a whole, one mark is enough.
 - Both tests skip capitalized words after the first, since people mark names even in unmarked mail.
@@ -37,5 +41,6 @@ Suggestions, cards and questions
 - Spellings rank by uses between both neighbors, then by having been beside each, then by uses beside either, then by all uses. Ties keep the mail's order.
 - Marks that were typed rule out the spellings that lack them.
 - There's at most one card for a spelling, from the sentence nearest to seven words. Words with the most spellings come first.
+- A prompt shows square brackets as round ones. It leaves numbers, addresses and garbled words as they were written, marks and all.
 - If the same sentence was marked in two ways, the words that differ give no card.
 - There's one question for each doubtful word, about its least supported use. A word with one spelling is doubtful too, unless that was seen beside one of the same neighbors.

@@ -48,25 +48,54 @@ source that can't be opened or an empty selection, and with 3 if output was lost
 1,000 short messages a second, and holds their text in memory.
 
 ## What's proved
-These start from the sentences, once they've been taken from the selected messages.
-- Every suggestion comes with one of those sentences, and is written in it byte for byte.
-- A word with no marks is offered every spelling of its letters that the index learned, each once.
-  The index learns every word that has a tone, and every Yoruba word of a marked sentence.
-- A card's answer is a word of one of those sentences. The word has marks of its own, and the sentence
-  was judged to be marked.
+The proofs start from the messages that Python has decoded, and stop before anything is printed. Each
+covers one step. That a command runs the right steps on the right values is only tested.
 
-Two smaller steps are proved as well. Tidying a letter's marks loses none and adds none, apart from
-turning a line below into a dot. And a word with no suggestion, or several, is always judged doubtful.
+**Selecting.** Every message that's used passed the filters, and keeps its number, sender, date and
+subject. One that passed them is left out only if it's counted as unreadable, or if another with the
+same sender, day, subject and body is kept. None is used twice. Every sentence comes from the message
+that it names. Matching a filter, removing quoted text and finding where sentences and words end are
+only tested.
 
-## What's checked as it runs
+**Spellings.** A word's spelling is the letters and marks that Python separated it into. Only case,
+invisible characters, an apostrophe's shape and a repeated mark are dropped, and a line below becomes
+a dot. A word has a tone exactly if it has a grave, acute, circumflex, tilde, macron or caron. Two
+words are one spelling exactly if they then have the same letters, with the same marks on each. That
+last proof supposes that Python's marks are all accents from U+0300 to U+036F, and that none of its
+letters is. That Python gives the same answer for every encoding of a word is only tested.
+
+**Suggestions.**
+- Every suggestion has the word's letters, comes with a sentence of the selected mail, and is written
+  in it byte for byte.
+- The index learns every word that has a tone, and every Yoruba word of a marked sentence. It learns a
+  word with no tone from no other sentence, and a sentence with no marks is never judged to be marked.
+- A word with no marks is offered every spelling of its letters that the index learned, each once. A
+  word with some marks is offered just those that fit it. Deciding what fits is only tested.
+
+**Cards.**
+- A card's answer is a word of its sentence. The word has marks of its own, and the sentence was judged
+  to be marked. The prompt has the word's bare letters in brackets, and the rest of it is only tested.
+- No card asks for a word if a sentence with the same words shows another spelling in that place.
+- Every other marked Yoruba word of a marked sentence has a card for its spelling, and no spelling has two.
+
+**Questions.** These are about each word without a tone in an unmarked sentence, even if it has underdots.
+- If several spellings fit it, or it's shaped like Yoruba and none does, there's a question about it.
+  It's also among the words that `read` finds in that sentence.
+- A question's word is in the sentence that it quotes. It's put down as having no spelling, or
+  several, exactly if it offers none, or several.
+
+## What's checked as it's built or run
 - Each time that Python separates a word, its letters and marks are checked to add up to that word.
-- Python runs in a sandbox with no network, and can only read the mail that you name.
+- The build refuses code that uses the network, runs a program, lets Python write or takes it out of
+  its sandbox. As it runs, the program may only read the paths that you name, and Python may only read
+  those and the system's own files.
 
 ## What's only tested
-Nothing is proved about the Python, which opens and decodes the mail. These are only tested too:
-- selecting messages, removing quoted text, and splitting sentences and words
-- recognizing marks and tones, and that two words count as one spelling exactly if they have the same letters and marks
-- which words `read` and `questions` look up, the ranking, a card's prompt, gathering the doubtful
-  words into questions, and all printing
-- judging whether a sentence is Yoruba, and whether it's marked. Both are rules of thumb, and a writer
-  who marks a word wrongly or only in part is taken at their word
+Nothing is proved about the Python, which opens and decodes the mail. Besides the jobs named above,
+these are only tested:
+- that no command changes an mbox file, a Maildir, a folder of .eml files or a single message
+- which words `lookup` looks up, the ranking and its counts, the order of cards and questions, which
+  sentence is chosen for each, and asking about a word that has one spelling
+- all printing, including that each suggestion is shown with its sentence
+- judging whether a word or a sentence is Yoruba, and whether a sentence is marked. These are rules of
+  thumb, and a writer who marks a word wrongly or only in part is taken at their word
