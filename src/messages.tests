@@ -59,3 +59,7 @@ test "a reply has its own words once, in plain text or in HTML" {
 test "a flowed line doesn't run on into a quote, or leave a word in pieces" {
   expect bodies(grants.readable("testdata/flowed.mbox")) == ["Rárá Ó dé.", "Bàbá dé."]
 }
+
+test "the learner's attempt is left out, however a mailer quotes it" {
+  expect bodies(grants.readable("testdata/mailers.mbox")) == List<Text>.filled(7, "Rárá o.")
+}
