@@ -122,13 +122,18 @@ def plain_text(part):
 
     # In RFC 3676, a line that ends in a space goes on, and with DelSp even in the middle of a word.
     # It never goes on into a quote, and a space at the start of a line is only padding.
+    # Some mailers also leave a space after each heading of an earlier message, which has to keep its
+    # own line. So the doubtful breaks are left for splitting.stet to judge, as in any wrapped text.
     joint = "" if str(part.get_param("delsp", "")).lower() == "yes" else " "
     lines = text.split("\n")
     pieces = []
     for line, following in zip(lines, lines[1:] + [""]):
         content = line.removeprefix(" ")
         is_near_quote = line.startswith(">") or following.startswith(">")
+        is_mid_word = not joint and not content.endswith("  ")
+        is_mid_sentence = following.lstrip()[:1].islower() and not content.rstrip().endswith((":", "-"))
         goes_on = content.endswith(" ") and content != "-- " and not is_near_quote
+        goes_on = goes_on and (is_mid_word or is_mid_sentence)
         pieces.append(content[:-1] + joint if goes_on else content + "\n")
     return "".join(pieces)
 
@@ -138,6 +143,30 @@ def html_text(part):
     parser.feed(decoded(part))
     parser.close()
     return "".join(parser.pieces)
+
+
+class Element:
+    """Says whether the parser is inside some kind of element, by following it to its own end tag."""
+
+    def __init__(self):
+        self.tag, self.depth = None, 0
+
+    def start(self, tag, is_of_kind):
+        if not self.depth and is_of_kind:
+            self.tag, self.depth = tag, 1
+        elif self.depth and tag == self.tag:
+            self.depth += 1
+
+    def end(self, tag):
+        if self.depth and tag == self.tag:
+            self.depth -= 1
+
+    def __bool__(self):
+        return self.depth > 0
+
+
+def has_style(tag, attrs, pattern):
+    return tag in ("div", "span") and re.search(pattern, dict(attrs).get("style") or "", re.IGNORECASE)
 
 
 class HtmlText(HTMLParser):
@@ -154,33 +183,33 @@ class HtmlText(HTMLParser):
     def __init__(self):
         super().__init__()
         self.pieces = []
-        self.is_hidden = False
-        self.quote_depth = 0
+        self.hidden, self.quoted, self.preformatted = Element(), Element(), Element()
 
     def handle_starttag(self, tag, attrs):
-        if tag in self.HIDDEN:
-            self.is_hidden = True
-        elif tag == "br":
+        self.hidden.start(tag, tag in self.HIDDEN)
+        self.quoted.start(tag, tag == "blockquote")
+        self.preformatted.start(tag, tag == "pre" or has_style(tag, attrs, r"white-space\s*:\s*pre"))
+        if tag == "br":
             self.pieces.append("\n")
         elif tag == "img":
             self.pieces.append(" ")
         elif tag in self.BLOCKS:
             self.pieces.append("\n\n")
-        if tag == "blockquote":
-            self.quote_depth += 1
 
     def handle_endtag(self, tag):
-        if tag in self.HIDDEN:
-            self.is_hidden = False
-        elif tag in self.BLOCKS:
+        for element in (self.hidden, self.quoted, self.preformatted):
+            element.end(tag)
+        if tag in self.BLOCKS:
             self.pieces.append("\n\n")
-        if tag == "blockquote" and self.quote_depth > 0:
-            self.quote_depth -= 1
 
     def handle_data(self, data):
-        if not self.is_hidden:
-            text = re.sub(r"\s+", " ", data)
-            self.pieces.append(f"> {text}\n" if self.quote_depth else text)
+        if self.hidden:
+            return
+        text = re.sub(r"\s+", " ", data)
+        if self.quoted:
+            self.pieces.append(f"> {text}\n")
+        else:
+            self.pieces.append(data if self.preformatted else text)
 
 
 def decoded(part):

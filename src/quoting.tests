@@ -21,3 +21,8 @@ test "a signature isn't a heading" {
   expect own_words("From: Màmá\n\nÓ dàbọ̀.") == "From: Màmá\n\nÓ dàbọ̀.\n"
   expect own_words("Ó dàbọ̀.\nFrom: Màmá") == "Ó dàbọ̀.\nFrom: Màmá\n"
 }
+
+test "the line before a heading isn't taken for a part of it" {
+  expect own_words("On 2 May, ó dé\nOn Monday, Sam wrote:\nOkò mi.") == "On 2 May, ó dé\n"
+  expect own_words("From: Màmá\nÓ dàbọ̀.\nDate: Monday") == "From: Màmá\nÓ dàbọ̀.\nDate: Monday\n"
+}
