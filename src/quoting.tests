@@ -26,3 +26,8 @@ test "the line before a heading isn't taken for a part of it" {
   expect own_words("On 2 May, ó dé\nOn Monday, Sam wrote:\nOkò mi.") == "On 2 May, ó dé\n"
   expect own_words("From: Màmá\nÓ dàbọ̀.\nDate: Monday") == "From: Màmá\nÓ dàbọ̀.\nDate: Monday\n"
 }
+
+test "a relative may say what someone wrote" {
+  letter = "Here is the proverb that Grandma wrote:\n\nIlé ọba tó jó, ẹwà ló bù sí i.\n"
+  expect own_words(letter) == letter
+}
