@@ -31,3 +31,27 @@ test "a relative may say what someone wrote" {
   letter = "Here is the proverb that Grandma wrote:\n\nIlé ọba tó jó, ẹwà ló bù sí i.\n"
   expect own_words(letter) == letter
 }
+
+// People use the words of a mailer's headings too.
+table Opening | text: Str {
+  bare        | ""
+  proverb     | "Here is what Grandma "
+  name        | "Màmá Àgbà "
+  place       | "From Lagos, Bàbá "
+  once        | "Once your uncle "
+  original    | "The original message "
+}
+
+table Ending | text: Str {
+  wrote      | "wrote:"
+  wrote_more | "wrote: ọkọ̀ ti dé."
+  said       | "said:"
+  sent       | "sent: owó"
+  forwarded  | "forwarded it."
+  paragraph  | "dé.\n"
+}
+
+test "a letter that quotes no earlier message is kept whole" (lines: List<(Opening, Ending)>) {
+  letter = lines.map(((opening, ending)) => "{opening.text}{ending.text}\n").join("")
+  expect own_words(letter) == letter
+}
