@@ -22,39 +22,50 @@ fn is_heading(line: Str) -> Bool {
   heading is "original message" | "forwarded message" | "begin forwarded message"
 }
 
-fn first_filled(lines: [Text]) -> read Text? { lines.first_where(line => not line.is_empty()) }
-
 fn is_header(line: Str) -> Bool { line.cut(':').0 is "Sent" | "Date" | "To" | "Subject" }
+fn is_sentence(line: Str) -> Bool { line.bytes.last() is some('.' | '!' | '?') }
+fn has_digit(line: Str) -> Bool { line.bytes.any(byte => byte.is_digit()) }
 
-// The sender may take up a second line, which isn't a sentence.
+fn without_leading_blanks(lines: [Text]) -> [Text] {
+  lines[lines.find_where(line => not line.is_empty()) else lines.size..]
+}
+
+// The sender may take up a second line.
 fn begins_headers(line: Str, following: [Text]) -> Bool {
   if not line.starts_with("From:") { return false }
 
-  at = following.find_where(each => not each.is_empty()) else return false
-  if is_header(following[at]) { return true }
-  if following[at].bytes.last() is some('.' | '!' | '?') { return false }
-  first_filled(following[at + 1..]) is some(next) and is_header(next)
+  rest = without_leading_blanks(following)
+  [second, ..] = rest else return false
+  if is_header(second) { return true }
+  not is_sentence(second) and without_leading_blanks(rest[1..]) is [third, ..] and is_header(third)
+}
+
+// A mailer gives a date or an address, and "you" is the learner. Otherwise a relative is just
+// saying what someone wrote.
+fn names_earlier_message(line: Str) -> Bool {
+  line.starts_with("On ")
+    or has_digit(line)
+    or line.has('@')
+    or line.lower_ascii().ends_with("you wrote:")
 }
 
 // As in "On 2 March, Sam wrote:", which may be wrapped, or have the earlier message straight after
 // it.
 fn attribution_role(line: Str, following: [Text]) -> Role {
   if line.ends_with("wrote:") {
-    return if first_filled(following) is some(next) and is_quoted(next) {
-      :quote
-    } else {
-      :earlier_message
-    }
+    if without_leading_blanks(following) is [next, ..] and is_quoted(next) { return :quote }
+    return if names_earlier_message(line) { :earlier_message } else { :own }
   }
 
-  if not (line.starts_with("On ") and line.bytes.any(byte => byte.is_digit())) { return :own }
+  if not (line.starts_with("On ") and has_digit(line)) { return :own }
   if line.contains("wrote:") {
     return if line.has('@') { :earlier_message } else { :own }
   }
 
-  [next, ..] = following else return :own
-  if is_quoted(next) or next.starts_with("On ") or not next.contains("wrote:") { return :own }
-  attribution_role("{line} {next}", following[1..])
+  rest = without_leading_blanks(following)
+  [next, ..] = rest else return :own
+  if is_sentence(line) or is_quoted(next) or next.starts_with("On ") { return :own }
+  if next.contains("wrote:") { attribution_role("{line} {next}", rest[1..]) } else { :own }
 }
 
 fn role_of(line: Str, following: [Text]) -> Role {

@@ -13,6 +13,9 @@ test "an earlier message under a heading is dropped" {
     "From: Sam\nTo: Màmá",
     "From: Sam\nSubject: Oko",
     "On Monday, Sam wrote:",
+    "2 March, Sam wrote:",
+    "Sam <sam@example.org> wrote:",
+    "You wrote:",
   )
   expect own_words("Rárá.\n{heading}\n\nOkò mi.") == "Rárá.\n"
 }
