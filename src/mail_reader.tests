@@ -61,3 +61,9 @@ test "what isn't mail is refused" {
   expect MailReader.read(grants.readable("testdata/notes.txt")) is :failed(_)
   expect MailReader.read(grants.readable("testdata/maildir/cur")) is :failed(_)
 }
+
+test "a body is decoded or reported, and never passed on as it was encoded" {
+  expect opened(grants.readable("testdata/transfers.mbox")).map(each => each.text())
+    == List<Text>.filled(3, "Bàbá dé.")
+      + ["unreadable: its headers are damaged", "unreadable: it's encrypted"]
+}
