@@ -1,4 +1,6 @@
 """The Python side of mail_reader.stet: opens mailboxes, and decodes each message's text."""
+import base64
+import binascii
 import codecs
 import email
 import email.errors
@@ -6,6 +8,7 @@ import email.policy
 import email.utils
 import mailbox
 import os
+import quopri
 import re
 from contextlib import closing
 from html.parser import HTMLParser
@@ -14,7 +17,7 @@ from stet import Body, CantOpen, Mail
 
 # Mailers often put one of these labels on UTF-8.
 DEFAULT_CHARSETS = {"ascii", "iso8859-1", "cp1252"}
-BASE64_DAMAGE = (email.errors.InvalidBase64CharactersDefect, email.errors.InvalidBase64LengthDefect)
+ENCRYPTED_TYPES = {"multipart/encrypted", "application/pkcs7-mime", "application/x-pkcs7-mime"}
 
 
 class Unreadable(Exception):
@@ -74,6 +77,8 @@ def parse(raw):
     try:
         message = message_from(raw)
         sender, date, subject = header(message, "from"), day_sent(message), header(message, "subject")
+        if message.get_content_type() in ENCRYPTED_TYPES:
+            raise Unreadable("it's encrypted")
         body = Body.text(visible_text(message))
     except Unreadable as error:
         body = Body.unreadable(str(error))
@@ -212,11 +217,35 @@ class HtmlText(HTMLParser):
             self.pieces.append(data if self.preformatted else text)
 
 
-def decoded(part):
-    payload = part.get_payload(decode=True)
-    if any(isinstance(defect, BASE64_DAMAGE) for defect in part.defects):
-        raise Unreadable("its base64 is damaged")
+def has_defect(part, kind):
+    return any(isinstance(defect, kind) for defect in part.defects)
 
+
+def payload_of(part):
+    """Undoes the transfer encoding, which the email module skips if its label has so much as a space."""
+    encoding = re.match(r'"?([\w-]*)', header(part, "content-transfer-encoding").lower())[1]
+    if encoding in ("base64", "quoted-printable"):
+        del part["content-transfer-encoding"]
+    payload = part.get_payload(decode=True)
+
+    # After a line that isn't a header, the rest of them are taken for the body.
+    if has_defect(part, email.errors.MissingHeaderBodySeparatorDefect):
+        if re.search(rb"(?im)^content-[\w-]+:", payload):
+            raise Unreadable("its headers are damaged")
+
+    if encoding == "quoted-printable":
+        return quopri.decodestring(re.sub(rb"=[ \t]+(?=\r?\n)", b"=", payload))
+    if encoding == "base64":
+        digits = b"".join(payload.split())
+        try:
+            return base64.b64decode(digits + b"=" * (-len(digits) % 4), validate=True)
+        except binascii.Error:
+            raise Unreadable("its base64 is damaged") from None
+    return payload
+
+
+def decoded(part):
+    payload = payload_of(part)
     label = part.get_content_charset() or "us-ascii"
     try:
         charset = codecs.lookup(label).name
