@@ -67,3 +67,8 @@ test "a body is decoded or reported, and never passed on as it was encoded" {
     == List<Text>.filled(3, "Bàbá dé.")
       + ["unreadable: its headers are damaged", "unreadable: it's encrypted"]
 }
+
+test "text that's seen to be cut short is reported, since it may have lost a tone" {
+  expect opened(grants.readable("testdata/cut-short.mbox")).map(each => each.text())
+    == ["unreadable: its base64 is damaged", "unreadable: it's cut short", "Ó rí ọkọ̀."]
+}
