@@ -36,4 +36,27 @@ def whole_messages():
         yield message(body, headers=f"Content-Transfer-Encoding:{label.format(case(name))}\n"), {written}
 
 
-check_answers(list(whole_messages()))
+def cut_messages():
+    """A message in parts is cut at each byte of its text, and base64 wherever that can be seen."""
+    for name in [*ENCODINGS, "8bit"]:
+        sentence = f"Mo {word(next(numbers))}.".encode()
+        body = ENCODINGS[name](sentence, 19, "\n").encode() if name in ENCODINGS else sentence
+        label = f"Content-Transfer-Encoding: {name}\n"
+        for size in range(len(body) + 1):
+            part = message(body[:size], headers=label)
+            if name == "base64" and size % 4:
+                yield part, None
+            for outer in ["alternative", "mixed"]:
+                inner = message(b"--in\n" + part, "multipart/related; boundary=in")
+                yield message(b"--b\n" + part, f"multipart/{outer}; boundary=b"), None
+                yield message(b"--b\n" + inner, f"multipart/{outer}; boundary=b"), None
+
+
+def messages_cut_after_their_text():
+    for outer, last_type in [("alternative", "text/html"), ("mixed", "image/png")]:
+        written = word(next(numbers))
+        body = b"--b\n" + message(f"Mo {written}.") + b"\n--b\n" + message("<p>Mo", last_type)
+        yield message(body, f"multipart/{outer}; boundary=b"), {written}
+
+
+check_answers([*whole_messages(), *cut_messages(), *messages_cut_after_their_text()])
