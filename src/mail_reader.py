@@ -101,23 +101,26 @@ def day_sent(message):
         return None
 
 
-def visible_text(part):
+def visible_text(part, is_cut_short=False):
     """Returns the text that a reader sees in `part`, without attachments."""
     if part.is_attachment():
         return ""
-    if part.get_content_type() == "text/plain":
-        return plain_text(part)
-    if part.get_content_type() == "text/html":
-        return html_text(part)
+    if part.get_content_type() in ("text/plain", "text/html"):
+        if is_cut_short:
+            raise Unreadable("it's cut short")
+        return plain_text(part) if part.get_content_subtype() == "plain" else html_text(part)
     if part.get_content_maintype() != "multipart":
         return ""
     if not part.is_multipart():
         raise Unreadable("its parts can't be found")
 
-    if part.get_content_subtype() == "alternative":
-        plain_first = sorted(part.iter_parts(), key=lambda each: each.get_content_type() != "text/plain")
-        return next(filter(str.strip, map(visible_text, plain_first)), "")
-    return "\n\n".join(filter(str.strip, map(visible_text, part.iter_parts())))
+    parts = list(part.iter_parts())
+    unfinished = parts[-1] if has_defect(part, email.errors.CloseBoundaryNotFoundDefect) else None
+    is_alternative = part.get_content_subtype() == "alternative"
+    if is_alternative:
+        parts.sort(key=lambda each: each.get_content_type() != "text/plain")
+    texts = filter(str.strip, (visible_text(each, each is unfinished) for each in parts))
+    return next(texts, "") if is_alternative else "\n\n".join(texts)
 
 
 def plain_text(part):
@@ -236,9 +239,8 @@ def payload_of(part):
     if encoding == "quoted-printable":
         return quopri.decodestring(re.sub(rb"=[ \t]+(?=\r?\n)", b"=", payload))
     if encoding == "base64":
-        digits = b"".join(payload.split())
         try:
-            return base64.b64decode(digits + b"=" * (-len(digits) % 4), validate=True)
+            return base64.b64decode(b"".join(payload.split()), validate=True)
         except binascii.Error:
             raise Unreadable("its base64 is damaged") from None
     return payload
