@@ -63,3 +63,10 @@ test "a flowed line doesn't run on into a quote, or leave a word in pieces" {
 test "the learner's attempt is left out, however a mailer quotes it" {
   expect bodies(grants.readable("testdata/mailers.mbox")) == List<Text>.filled(7, "Rárá o.")
 }
+
+test "an mbox file gives its letters as they were written, and a copy of it adds none" {
+  expect bodies(grants.readable("testdata/envelopes.mbox"))
+    == ["From Grandma: Bàbá dé.", "Ó dé. From Grandma: Bàbá dé."]
+  expect MailReader.read(grants.readable("testdata/envelopes-from-windows.mbox"))
+    == MailReader.read(grants.readable("testdata/envelopes.mbox"))
+}
