@@ -23,6 +23,7 @@
 ## Other rules
 Mail
 - Messages are numbered through all the sources in order, whatever is selected. A second copy of a message, with the same sender, day, subject and body, is left out.
+- In an mbox file, `>From ` is read as the writer's own `From `. A `From ` line with no date or headers doesn't begin a message.
 - A message has to match each kind of filter, and any one value of a repeated one. Case and marks are ignored.
 - Plain text is used in preference to its HTML twin. Attachments, forwarded messages and a Maildir's subfolders aren't read.
 - A line that begins with `>` is a quote, and so is a line ending in `wrote:` just before one. The rest of a message is left out after an "Original Message" or "Forwarded message" heading, a block of From and Sent, Date, To or Subject lines, or any other `wrote:` line that begins with "On", has a number or an address, or says "you wrote:".

@@ -6,6 +6,7 @@ import email
 import email.errors
 import email.policy
 import email.utils
+import itertools
 import mailbox
 import os
 import quopri
@@ -17,6 +18,8 @@ from stet import Body, CantOpen, Mail
 
 # Mailers often put one of these labels on UTF-8.
 DEFAULT_CHARSETS = {"ascii", "iso8859-1", "cp1252"}
+# The line before each message of an mbox file, such as "From mama Sat Mar 14 09:00:00 2026".
+ENVELOPE = re.compile(rb"From \S+ +\w{3} \w{3} +\d+ \d\d:\d\d")
 ENCRYPTED_TYPES = {"multipart/encrypted", "application/pkcs7-mime", "application/x-pkcs7-mime"}
 
 
@@ -32,6 +35,7 @@ def read(source):
 
 
 def raw_messages(source):
+    source = os.path.realpath(source)  # The mailbox module would expand a "~", and misread "link/..".
     if os.path.isdir(source):
         return folder_messages(source)
     if os.path.exists(source) and not os.path.isfile(source):
@@ -55,16 +59,42 @@ def folder_messages(folder):
 
 def file_messages(path):
     with open(path, "rb") as file:
-        start = file.read(5)
-        single = None if start in (b"From ", b"") else start + file.read()
+        start = file.readline()
+        is_mbox = not start or start.removeprefix(codecs.BOM_UTF8).startswith(b"From ")
+        single = None if is_mbox else start + file.read()
 
-    if single is None:
-        with closing(mailbox.mbox(path, create=False)) as mbox:
-            yield from (mbox.get_bytes(key) for key in mbox.keys())
-    elif any(name in message_from(single) for name in ("From", "Date", "Subject", "Content-Type")):
+    if is_mbox:
+        yield from mbox_messages(path)
+    elif has_headers(single):
         yield single
     else:
         raise CantOpen("it isn't an mbox file or a message")
+
+
+def mbox_messages(path):
+    """A letter's own line may begin with "From ". Some files put a ">" before it, and others don't."""
+    pieces = []
+    for piece in mbox_pieces(path):
+        if pieces and (ENVELOPE.match(piece) or has_headers(piece)):
+            yield b"\n\n".join(pieces)
+            pieces = []
+        pieces.append(re.sub(rb"\n>(>*From )", rb"\n\1", piece).rstrip(b"\r\n"))
+    if pieces:
+        yield b"\n\n".join(pieces)
+
+
+def mbox_pieces(path):
+    """Cuts the file before each line that begins with "From "."""
+    with open(path, "rb") as file:
+        # The mailbox module would skip a first message that has a byte-order mark before it.
+        if first := b"".join(itertools.takewhile(lambda line: not line.startswith(b"From "), file)):
+            yield first
+    with closing(mailbox.mbox(path, create=False)) as mbox:
+        yield from (mbox.get_bytes(key, from_=True) for key in mbox.keys())
+
+
+def has_headers(raw):
+    return any(name in message_from(raw) for name in ("From", "Date", "Subject", "Content-Type"))
 
 
 def message_from(raw):
@@ -79,7 +109,8 @@ def parse(raw):
         sender, date, subject = header(message, "from"), day_sent(message), header(message, "subject")
         if message.get_content_type() in ENCRYPTED_TYPES:
             raise Unreadable("it's encrypted")
-        body = Body.text(visible_text(message))
+        # Copies of a message differ in how many line ends their sources leave after it.
+        body = Body.text(visible_text(message).rstrip())
     except Unreadable as error:
         body = Body.unreadable(str(error))
     except Exception as error:  # The email module raises many kinds on malformed mail.
