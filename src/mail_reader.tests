@@ -72,3 +72,7 @@ test "text that's seen to be cut short is reported, since it may have lost a ton
   expect opened(grants.readable("testdata/cut-short.mbox")).map(each => each.text())
     == ["unreadable: its base64 is damaged", "unreadable: it's cut short", "Ó rí ọkọ̀."]
 }
+
+test "a single message that the email module can't parse is reported like any other" {
+  expect opened(grants.readable("testdata/bad-parameter.eml"))[0].body is :unreadable(_)
+}

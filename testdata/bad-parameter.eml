@@ -1,0 +1,4 @@
+From: mama@example.org
+Content-Type: text/plain; name*
+
+Baba
