@@ -4,6 +4,7 @@ import binascii
 import codecs
 import email
 import email.errors
+import email.parser
 import email.policy
 import email.utils
 import itertools
@@ -94,18 +95,16 @@ def mbox_pieces(path):
 
 
 def has_headers(raw):
-    return any(name in message_from(raw) for name in ("From", "Date", "Subject", "Content-Type"))
-
-
-def message_from(raw):
-    return email.message_from_bytes(raw.removeprefix(codecs.BOM_UTF8), policy=email.policy.default)
+    """Leaves the values and the body unparsed, so that a malformed message doesn't raise here."""
+    headers = email.parser.BytesHeaderParser().parsebytes(raw.removeprefix(codecs.BOM_UTF8))
+    return any(name in headers for name in ("From", "Date", "Subject", "Content-Type"))
 
 
 def parse(raw):
     """Never raises, so that one damaged message doesn't hide the rest of its mailbox."""
     sender, date, subject = "", None, ""
     try:
-        message = message_from(raw)
+        message = email.message_from_bytes(raw.removeprefix(codecs.BOM_UTF8), policy=email.policy.default)
         sender, date, subject = header(message, "from"), day_sent(message), header(message, "subject")
         if message.get_content_type() in ENCRYPTED_TYPES:
             raise Unreadable("it's encrypted")
