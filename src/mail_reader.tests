@@ -76,3 +76,8 @@ test "text that's seen to be cut short is reported, since it may have lost a ton
 test "a single message that the email module can't parse is reported like any other" {
   expect opened(grants.readable("testdata/bad-parameter.eml"))[0].body is :unreadable(_)
 }
+
+test "an unfinished tag isn't read as the letter's words" {
+  expect opened(grants.readable("testdata/unfinished-tag.eml"))[0].text()
+    == "unreadable: it's cut short"
+}
