@@ -59,4 +59,12 @@ def messages_cut_after_their_text():
         yield message(body, f"multipart/{outer}; boundary=b"), {written}
 
 
-check_answers([*whole_messages(), *cut_messages(), *messages_cut_after_their_text()])
+def unfinished_html():
+    for opening, count in itertools.product(["<a ", '<a b="', "</a ", "<!--", "<!x", "<?"], [1, 5000]):
+        yield message(f"<p>Mo {word(next(numbers))}.</p>{opening * count}", "text/html"), None
+    for ending in ["", "<", "<3", " &", " R&B", "<style>p {"]:
+        written = word(next(numbers))
+        yield message(f"<p>Mo {written}. {ending}", "text/html"), {written}
+
+
+check_answers([*whole_messages(), *cut_messages(), *messages_cut_after_their_text(), *unfinished_html()])
