@@ -178,8 +178,10 @@ def plain_text(part):
 
 def html_text(part):
     parser = HtmlText()
-    parser.feed(decoded(part))
-    parser.close()
+    # close() would turn an unfinished tag into text, in quadratic time. A line end flushes the rest.
+    parser.feed(decoded(part) + "\n")
+    if parser.rawdata and not parser.hidden:
+        raise Unreadable("it's cut short")
     return "".join(parser.pieces)
 
 
