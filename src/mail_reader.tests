@@ -81,3 +81,7 @@ test "an unfinished tag isn't read as the letter's words" {
   expect opened(grants.readable("testdata/unfinished-tag.eml"))[0].text()
     == "unreadable: it's cut short"
 }
+
+test "a Windows apostrophe is read as one, though the label says Latin-1" {
+  expect opened(grants.readable("testdata/latin-1.eml"))[0].text() == "Bàbá wà n’ílé."
+}

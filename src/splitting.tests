@@ -65,3 +65,7 @@ test "a line of 45 characters goes on, however many bytes they take" {
   expect sentences("{letter.repeat(44)}\nNi").size == 2
   expect sentences("{letter.repeat(45)}\nNi").size == 1
 }
+
+test "a part of a word or of an address isn't a word" {
+  expect word_texts("wà n‘ílé, à*gbà*do (www.oko.ng) ni") == ["wà", "n‘ílé", "ni"]
+}
