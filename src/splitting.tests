@@ -69,3 +69,25 @@ test "a line of 45 characters goes on, however many bytes they take" {
 test "a part of a word or of an address isn't a word" {
   expect word_texts("wà n‘ílé, à*gbà*do (www.oko.ng) ni") == ["wà", "n‘ílé", "ni"]
 }
+
+test "whatever a keyboard or a mailer puts inside a word, it stays whole or is skipped" {
+  letters = ["à", "g", "b", "a\u{300}", "d", "ọ̀"]
+  at = each(1..letters.size)
+  (start, end) = (letters[..at].join(""), letters[at..].join(""))
+  for apostrophe in ["'", "’", "‘", "ʼ", "`", "´"] {
+    word = "{start}{apostrophe}{end}"
+    expect word_texts("ra {apostrophe}{word}{apostrophe} ni") == ["ra", word, "ni"]
+    expect forms.Form(word).spelling == forms.Form("{start}'{end}").spelling
+  }
+
+  for stray in ["*", "**", "_", "\u{0}", "\u{92}"] {
+    expect word_texts("ra {start}{stray}{end}{stray} ni") == ["ra", "ni"]
+    expect word_texts("ra {stray}{start}{end}{stray}, ni") == ["ra", start + end, "ni"]
+  }
+}
+
+test "an address is skipped, in any case and whatever it's wrapped in" {
+  address = each("www.oko.ng", "WWW.OKO.NG", "Www.oko.ng/ile", "https://oko.ng", "ade@oko.ng")
+  (open, close) = each(("", "."), ("(", ")"), ("<", ">"), ("“", "”"), ("*", "*"))
+  expect word_texts("wo {open}{address}{close} ni") == ["wo", "ni"]
+}
