@@ -61,7 +61,7 @@ fn is_tone(mark: Char) -> Bool {
   mark is '\u{300}'..='\u{304}' | '\u{30c}'
 }
 
-pub fn is_apostrophe(char: Char) -> Bool { char is '\'' | '’' | 'ʼ' }
+pub fn is_apostrophe(char: Char) -> Bool { char is '\'' | '’' | '‘' | 'ʼ' | '`' | '´' }
 
 // Each mark once, where it first came, with a line below as a dot below.
 spec fn tidied(marks: [Char]) -> [Char] {
@@ -141,7 +141,7 @@ fn separate(written: Str) -> List<Letter> {
 
 // A letter apart from its case, or the shape of an apostrophe.
 spec fn folded(base: Char) -> Char {
-  if base is '\'' | '’' | 'ʼ' { '\'' } else { unicode.lower_char(base) }
+  if base is '\'' | '’' | '‘' | 'ʼ' | '`' | '´' { '\'' } else { unicode.lower_char(base) }
 }
 
 // Each letter, and then its marks.

@@ -17,8 +17,12 @@ from html.parser import HTMLParser
 
 from stet import Body, CantOpen, Mail
 
-# Mailers often put one of these labels on UTF-8.
-DEFAULT_CHARSETS = {"ascii", "iso8859-1", "cp1252"}
+# Mailers often put one of these labels on UTF-8, or Latin-1's on Windows-1252. Each is tried in turn.
+LIKELY_CHARSETS = {
+    "ascii": ["utf-8"],
+    "cp1252": ["utf-8", "cp1252"],
+    "iso8859-1": ["utf-8", "cp1252", "iso8859-1"],
+}
 # The line before each message of an mbox file, such as "From mama Sat Mar 14 09:00:00 2026".
 ENVELOPE = re.compile(rb"From \S+ +\w{3} \w{3} +\d+ \d\d:\d\d")
 ENCRYPTED_TYPES = {"multipart/encrypted", "application/pkcs7-mime", "application/x-pkcs7-mime"}
@@ -286,7 +290,7 @@ def decoded(part):
     except LookupError:
         raise Unreadable(f"its character set, {label!a}, is unknown") from None
 
-    for attempt in ["utf-8", charset] if charset in DEFAULT_CHARSETS else [charset]:
+    for attempt in LIKELY_CHARSETS.get(charset, [charset]):
         try:
             text = payload.decode(attempt)
             text.encode()  # UTF-7 can hold half of a surrogate pair.

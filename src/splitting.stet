@@ -57,7 +57,7 @@ fn attaches_to_letter(char: Char) -> Bool {
 }
 
 fn is_address(token: Str) -> Bool {
-  token.contains("@") or token.contains("://") or token.starts_with("www.")
+  token.contains("@") or token.contains("://") or token.lower_ascii().contains("www.")
 }
 
 // An old mailer sends a letter that its character set lacks as "?" or as "&#7885;". What's left on
@@ -67,6 +67,22 @@ fn is_garbled(token: Str) -> Bool {
     var rest = after
     rest.next_char() is some(char) and (begins_word(char) or attaches_to_letter(char))
   })
+}
+
+// Plain text shows a bold or underlined syllable as in "à*gbà*do". Its pieces aren't words either.
+fn is_interrupted(token: Str) -> Bool {
+  var follows_letter = false, follows_stray = false
+  for char in token.chars {
+    if char is '*' | '_' or unicode.category(char) is :control {
+      follows_stray = follows_letter
+    } else {
+      follows_letter = begins_word(char) or attaches_to_letter(char)
+      if follows_letter and follows_stray { return true }
+      follows_stray = false
+    }
+  }
+
+  false
 }
 
 // An apostrophe stays inside a word. In "n'ílé", from "ní ilé", the first tone isn't that of "ilé".
@@ -91,7 +107,8 @@ fn token_words(token: Str, offset: Size) -> List<Span> {
 pub fn words(sentence: Str) -> List<Span> {
   var spans = List<Span>(), offset = 0
   for token in sentence.split(' ') {
-    if not is_address(token) and not is_garbled(token) { spans.append(token_words(token, offset)) }
+    is_skipped = is_address(token) or is_garbled(token) or is_interrupted(token)
+    if not is_skipped { spans.append(token_words(token, offset)) }
     offset += token.size + 1
   }
 
