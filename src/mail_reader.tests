@@ -85,3 +85,7 @@ test "an unfinished tag isn't read as the letter's words" {
 test "a Windows apostrophe is read as one, though the label says Latin-1" {
   expect opened(grants.readable("testdata/latin-1.eml"))[0].text() == "Bàbá wà n’ílé."
 }
+
+test "a word that's struck out isn't read" {
+  expect opened(grants.readable("testdata/correction.eml"))[0].text() == "Mo rí ọkọ̀ náà."
+}
