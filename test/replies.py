@@ -50,4 +50,16 @@ for reply, (before, after) in itertools.product(REPLIES, PADDINGS):
         words = {name: word(len(cases) * 3 + at) for at, name in enumerate(["first", "last", "attempt"])}
         raw = template.decode().format(**{name: f"Mo {each}." for name, each in words.items()})
         cases.append((raw.encode(), {words["first"], words["last"]}))
+
+# The family may also correct the attempt where it stands.
+STRIKES = [
+    "<s>{}</s>",
+    "<STRIKE><b>{}</b></STRIKE>",
+    "<del><s>x</s><del>x</del> {}</del>",
+    '<span style="color: red; text-decoration: line-through"><span>x</span> {}</span>',
+]
+for strike, space in itertools.product(STRIKES, ["", " "]):
+    attempt, correction = word(len(cases) * 3), word(len(cases) * 3 + 1)
+    cases.append((message(f"<p>Mo {strike.format(attempt)}{space}{correction}.", "text/html"), {correction}))
+
 check_answers(cases)
