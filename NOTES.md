@@ -27,7 +27,7 @@ Mail
 - A message has to match each kind of filter, and any one value of a repeated one. Case and marks are ignored.
 - Plain text is used in preference to its HTML twin. Attachments, forwarded messages and a Maildir's subfolders aren't read.
 - A line that begins with `>` is a quote, and so is a line ending in `wrote:` just before one. The rest of a message is left out after an "Original Message" or "Forwarded message" heading, a block of From and Sent, Date, To or Subject lines, or any other `wrote:` line that begins with "On", has a number or an address, or says "you wrote:".
-- In HTML, a block ends a sentence and a picture separates words. A flowed line never runs on into a quote or a heading.
+- In HTML, a block ends a sentence, a picture separates words, and struck-out text isn't read. A flowed line never runs on into a quote or a heading.
 - Text labeled ASCII, Latin-1 or Windows-1252 is read as UTF-8 if it's valid as that, and otherwise Latin-1 is read as Windows-1252. Damaged text is never repaired.
 - An encrypted message is reported and left out, and so is one whose headers break off before saying how it's encoded, or whose text is seen to be cut short.
 

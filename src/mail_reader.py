@@ -216,7 +216,8 @@ def has_style(tag, attrs, pattern):
 class HtmlText(HTMLParser):
     """Turns HTML into plain text, in which a blockquote's lines begin with ">"."""
 
-    HIDDEN = {"script", "style", "title"}
+    # What's struck out can be seen, but the writer has taken it back.
+    HIDDEN = {"script", "style", "title", "s", "strike", "del"}
     # A block that's missing here would join the words on either side into one that nobody wrote.
     BLOCKS = set(
         "address article aside blockquote caption center dd details div dl dt fieldset figcaption figure "
@@ -230,7 +231,7 @@ class HtmlText(HTMLParser):
         self.hidden, self.quoted, self.preformatted = Element(), Element(), Element()
 
     def handle_starttag(self, tag, attrs):
-        self.hidden.start(tag, tag in self.HIDDEN)
+        self.hidden.start(tag, tag in self.HIDDEN or has_style(tag, attrs, "line-through"))
         self.quoted.start(tag, tag == "blockquote")
         self.preformatted.start(tag, tag == "pre" or has_style(tag, attrs, r"white-space\s*:\s*pre"))
         if tag == "br":
