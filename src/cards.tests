@@ -115,3 +115,8 @@ test "a card is from the sentence nearest to seven words, and the earlier of two
   expect cards([six, eight, seven]).has("[Oko] de de de de de de. = Ọkọ̀")
   expect cards([eight, six]).has("[Oko] de de de de de de de. = Ọkọ̀")
 }
+
+test "a prompt doesn't give its answer away in a word that was skipped" {
+  expect cards(["Ṣé o rí ọkọ̀?Bẹ́ẹ̀ni, mo rí ọkọ̀ náà."])
+    .has("Se o ri oko?Beeni, mo ri [oko] naa. = ọkọ̀")
+}
