@@ -69,16 +69,21 @@ table Spelled | written: Str             | bare: Str {
   middle_tone | "mi"                     | "mi"
 }
 
-table Gap | written: Str   | shown: Str {
-  space   | " "            | " "
-  comma   | ", "           | ", "
-  hyphen  | "-"            | "-"
-  quotes  | "” “"          | "” “"
-  bracket | "] ["          | ") ("
-  number  | " [2nd] "      | " (2nd) "
-  address | " ade@oko.ng " | " ade@oko.ng "
-  garbled | " l&#7885; "   | " l&#7885; "
-  emoji   | " ❤\u{fe0f} "  | " ❤\u{fe0f} "
+table Gap        | written: Str          | shown: Str {
+  space          | " "                   | " "
+  comma          | ", "                  | ", "
+  hyphen         | "-"                   | "-"
+  quotes         | "” “"                 | "” “"
+  bracket        | "] ["                 | ") ("
+  number         | " [2nd] "             | " (2nd) "
+  address        | " ade@oko.ng "        | " ade@oko.ng "
+  garbled        | " l&#7885; "          | " l&#7885; "
+  emoji          | " ❤\u{fe0f} "         | " ❤\u{fe0f} "
+  symbol         | " ≠ "                 | " ≠ "
+  marked_number  | " 2ọkọ̀ "              | " 2oko "
+  marked_address | " bàbá@oko.ng "       | " baba@oko.ng "
+  marked_garbled | " O\u{329}k?\u{300} " | " Ok? "
+  marked_bold    | " à*gbà*do "          | " a*gba*do "
 }
 
 type Pieces = List<(Gap, Spelled)> where it.size <= 8
