@@ -44,6 +44,6 @@ Suggestions, cards and questions
 - Spellings rank by uses between both neighbors, then by having been beside each, then by uses beside either, then by all uses. Ties keep the mail's order.
 - Marks that were typed rule out the spellings that lack them.
 - There's at most one card for a spelling, from the sentence nearest to seven words. Words with the most spellings come first.
-- A prompt shows square brackets as round ones. It leaves numbers, addresses and garbled words as they were written, marks and all.
+- A prompt shows square brackets as round ones. It takes the marks off numbers, addresses and garbled words too.
 - If the same sentence was marked in two ways, the words that differ give no card.
 - There's one question for each doubtful word, about its least supported use. A word with one spelling is doubtful too, unless that was seen beside one of the same neighbors.

@@ -1,4 +1,5 @@
 // Makes practice cards by taking the marks off sentences that the family marked.
+import unicode
 import ./index { Index, Sighting }
 import ./sentences { Sentence }
 
@@ -37,8 +38,16 @@ pub fn Card.prompt(self) -> Text {
   prompt + plain_gap(sentence.text[done..])
 }
 
-// The writer's own brackets would look like the card's.
-fn plain_gap(gap: Str) -> Text { gap.replace("[", "(").replace("]", ")") }
+// The marks of a skipped word could give the answer away, and the writer's own brackets would look
+// like the card's. U+0338 isn't an accent, but the stroke of a sign such as ≠.
+fn plain_gap(gap: Str) -> Text {
+  var plain = ""
+  for char in unicode.nfd(gap).chars {
+    if char is not '\u{300}'..='\u{337}' | '\u{339}'..='\u{36f}' { plain.push_char(char) }
+  }
+
+  unicode.nfc(plain).replace("[", "(").replace("]", ")")
+}
 
 fn wording(sentence: Sentence) -> List<Text> { sentence.words.map(word => word.form.letters) }
 
