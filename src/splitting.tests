@@ -91,3 +91,10 @@ test "an address is skipped, in any case and whatever it's wrapped in" {
   (open, close) = each(("", "."), ("(", ")"), ("<", ">"), ("“", "”"), ("*", "*"))
   expect word_texts("wo {open}{address}{close} ni") == ["wo", "ni"]
 }
+
+test "no invisible character is a word" {
+  for code in 0..0x10000 {
+    char = Char.of(u32(code)) else continue
+    if unicode.is_default_ignorable(char) { expect word_texts("ra {char} ni") == ["ra", "ni"] }
+  }
+}
