@@ -47,7 +47,9 @@ pub data Span { start: Size, end: Size }
 
 // U+FFFD stands for a letter that was lost on the way. Splitting there would make up two words.
 fn begins_word(char: Char) -> Bool {
-  (unicode.is_letter(char) and not forms.is_apostrophe(char))
+  (unicode.is_letter(char)
+      and not forms.is_apostrophe(char)
+      and not unicode.is_default_ignorable(char))
     or char.is_digit()
     or char == '\u{fffd}'
 }
