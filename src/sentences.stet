@@ -18,6 +18,13 @@ pub spec fn is_written_in(text: Str, word: Word) -> Bool {
   end <= text.size and text.bytes[word.start..end] == word.form.written.bytes
 }
 
+// They're all the words that the text has, in order.
+pub spec fn are_words_of(text: Str, words: [Word]) -> Bool {
+  words.size == splitting.words(text).size and every at, span in splitting.words(text) {
+    words[at].start == span.start and words[at].end() == span.end
+  }
+}
+
 pub type Sentence {
   pub readonly message: Frozen<Message>,
   pub readonly text: Text,
@@ -25,6 +32,7 @@ pub type Sentence {
   pub readonly kind: Kind,
 }
   claim every word in @words { is_written_in(@text, word) }
+  claim are_words_of(@text, @words)
 
   // Mail with no marks is never taken for mail in the middle tone.
   claim if @kind is :marked {
@@ -103,10 +111,7 @@ pub fn Analyzer.new() -> Analyzer { Analyzer {} }
 
 pub fn Analyzer.words(edit self, text: Str) -> List<Word> {
   claim every word in result { is_written_in(text, word) }
-  claim result.size == splitting.words(text).size
-  claim every at, span in splitting.words(text) {
-    result[at].start == span.start and result[at].end() == span.end
-  }
+  claim are_words_of(text, result)
 
   var words = List<Word>()
   for span in splitting.words(text) {
