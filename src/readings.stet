@@ -1,15 +1,21 @@
 // Pairs each unmarked word with the spellings that it might stand for.
 import ./forms { Form }
-import ./index { Index, Neighbors, Suggestion }
+import ./index { Index, Neighbors, Suggestion, is_spelled_like }
 import ./sentences { Analyzer, Sentence, Word }
 
 pub data Reading { form: Frozen<Form>, suggestions: List<Suggestion> }
 
-// It offers only the mail's spellings of the word, and doesn't hide that there are none or several.
+// It offers all of the mail's spellings of the word and no others, so it shows if there are none or
+// several.
 pub spec fn Reading.is_true_to(self, index: Index) -> Bool {
   (every each in @suggestions {
     index.mail.has(each.example.sentence) and each.example.form().completes(@form)
   })
+    and (every known: Form {
+      if index.knows(known) and known.completes(@form) {
+        any each in @suggestions { is_spelled_like(each.example.form(), known) }
+      }
+    })
     and (if index.has_no_spelling_for(@form) { @suggestions.size == 0 })
     and (if index.has_several_spellings_for(@form) { @suggestions.size > 1 })
 }
