@@ -139,18 +139,19 @@ def visible_text(part, is_cut_short=False):
     """Returns the text that a reader sees in `part`, without attachments."""
     if part.is_attachment():
         return ""
-    if part.get_content_type() in ("text/plain", "text/html"):
+    content_type = part.get_content_type()  # Each call parses the header again.
+    if content_type in ("text/plain", "text/html"):
         if is_cut_short:
             raise Unreadable("it's cut short")
-        return plain_text(part) if part.get_content_subtype() == "plain" else html_text(part)
-    if part.get_content_maintype() != "multipart":
+        return plain_text(part) if content_type == "text/plain" else html_text(part)
+    if not content_type.startswith("multipart/"):
         return ""
     if not part.is_multipart():
         raise Unreadable("its parts can't be found")
 
     parts = list(part.iter_parts())
     unfinished = parts[-1] if has_defect(part, email.errors.CloseBoundaryNotFoundDefect) else None
-    is_alternative = part.get_content_subtype() == "alternative"
+    is_alternative = content_type == "multipart/alternative"
     if is_alternative:
         parts.sort(key=lambda each: each.get_content_type() != "text/plain")
     texts = filter(str.strip, (visible_text(each, each is unfinished) for each in parts))
