@@ -5,12 +5,29 @@
   a complete spelling. Here it counts as one only in a sentence that's otherwise marked. Since that's
   an inference, it can be suggested, but it's never a card's answer.
 - **Is a vertical line below (`e̩`) the same mark as a dot below (`ẹ`)?** Unicode says no, but Yoruba
-  uses them for the same letter, so here they count as one.
+  uses them for the same letter, so here they count as one. A cedilla (`ş`) or a bar below (`s̱`)
+  doesn't, though some people type those for a dot.
 - **Is quoted text part of a message?** Here it isn't. It may be the learner's own attempt, which
-  mustn't come back to him as an answer.
+  mustn't come back to him as an answer. But quotes are told by their look, which can err both ways:
+  - His words count as the sender's under a heading that isn't English ("De :", "Envoyé :"), under a
+    bare "Sam wrote:" with no `>`, and where they're struck out in HTML but not in its plain twin.
+  - The sender's words are dropped with no warning after "On Sunday Grandma wrote:", or after her own
+    "From: Màmá" and "To: Sam". The alternative is for `list` to say how much each message lost.
+- **Should a spelling count if its writer doesn't vouch for it?** Here any word with a tone does, so
+  "Not òkò but ọkọ̀" offers both, and French "à demain" offers `à`. So does text that HTML hides by a
+  style, or a text file that's attached inline. Trusting only marked Yoruba sentences would also lose
+  "The word for car is ọkọ̀".
+- **Is one mark enough for a sentence of a marked message?** Here it is, so that the middle tone can be
+  learned. But a hurried "Mo lo si oja pelu ọmọ" then teaches `oja`, and raises no question.
+- **Is a `?` next to a letter a question mark, or a letter that a mailer lost?** Inside a word it's
+  taken as lost, so both words of "de?Mo" are skipped. At the end it's taken as a question, so "díẹ̀"
+  sent as "dí?" teaches `dí`. An intact HTML twin isn't used in its place.
+- **Should a message with no final line end be trusted?** Here it is, since many whole ones have none.
+  So a one-part message that was cut after the "ọkọ" of "ọkọ̀" teaches `ọkọ`.
 - **Which words does rule 5 cover?** Here it's those without a tone in an unmarked Yoruba sentence. A
   Yoruba word in an English sentence isn't asked about, and nor is a bare word in a marked sentence, or
-  a foreign-looking one that nobody has marked.
+  a foreign-looking one that nobody has marked. English that has Yoruba's shape, such as "Hi Sam" or
+  "So do I", is asked about.
 
 ## Rules that must always hold
 1. Every spelling that I'm offered was written in the mail that I selected, and I'm shown its sentence.

@@ -43,7 +43,7 @@ The `lookup` above prints this for `oko`:
 A spelling that was seen beside the same words comes first, and then the commonest. The order is a
 hint, and the right word may be one that nobody has marked yet. NOTES.md has the finer rules.
 
-It exits with 1 if a message couldn't be decoded and was left out, with 2 for a bad command line, a
+It exits with 1 if a message was damaged or encrypted and was left out, with 2 for a bad command line, a
 source that can't be opened or an empty selection, and with 3 if output was lost. It reads about
 1,000 short messages a second, and holds their text in memory.
 
@@ -54,8 +54,9 @@ covers one step. That a command runs the right steps on the right values is only
 **Selecting.** Every message that's used passed the filters, and keeps its number, sender, date and
 subject. One that passed them is left out only if it's counted as unreadable, or if another with the
 same sender, day, subject and body is kept. None is used twice. Every sentence comes from the message
-that it names. Matching a filter, removing quoted text and finding where sentences and words end are
-only tested.
+that it names, and holds every word that was found in it. Matching a filter, removing quoted text and
+finding where sentences and words end are only tested. So it isn't proved that all of a relative's
+words are used, or that none of yours is taken for theirs.
 
 **Spellings.** A word's spelling is the letters and marks that Python separated it into. Only case,
 invisible characters, an apostrophe's shape and a repeated mark are dropped, and a line below becomes
@@ -94,6 +95,7 @@ letters is. That Python gives the same answer for every encoding of a word is on
 Nothing is proved about the Python, which opens and decodes the mail. Besides the jobs named above,
 these are only tested:
 - that no command changes an mbox file, a Maildir, a folder of .eml files or a single message
+- that the same letters read alike from each kind of source, and that damaged ones are reported
 - which words `lookup` looks up, the ranking and its counts, the order of cards and questions, which
   sentence is chosen for each, and asking about a word that has one spelling
 - all printing, including that each suggestion is shown with its sentence
