@@ -43,9 +43,9 @@ The `lookup` above prints this for `oko`:
 A spelling that was seen beside the same words comes first, and then the commonest. The order is a
 hint, and the right word may be one that nobody has marked yet. NOTES.md has the finer rules.
 
-It exits with 1 if a message was damaged or encrypted and was left out, with 2 for a bad command line, a
-source that can't be opened or an empty selection, and with 3 if output was lost. It reads about
-1,000 short messages a second, and holds their text in memory.
+It exits with 1 if it left out a message that was damaged or couldn't be decoded, with 2 for a bad
+command line, a source that can't be opened or an empty selection, and with 3 if output was lost. It
+reads about 1,000 short messages a second, and holds their text in memory.
 
 ## What's proved
 The proofs start from the messages that Python has decoded, and stop before anything is printed. Each
