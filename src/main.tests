@@ -190,3 +190,27 @@ test "a reader that gives no answer stops the run" with scenarios {
       == refuses("testdata/family.mbox: the mail reader gave no answer")
   })
 }
+
+test "direction marks don't spoil an answer, a sentence's end or a sender" with scenarios {
+  with_tool(() => {
+    expect run_command("cards testdata/direction-in-body.eml") == prints("""
+      Put the marks on each word in brackets.
+
+        1. [Baba] ra oko tuntun.
+        2. Baba ra [oko] tuntun.
+
+      Answers
+
+        1. Bàbá
+           Bàbá ra ọkọ̀ tuntun.
+           message 1, from mama@example.org
+        2. ọkọ̀
+           Bàbá ra ọkọ̀ tuntun.
+           message 1, from mama@example.org
+      """)
+    expect run_command("list testdata/direction-in-sender.eml") == prints("""
+      No.  Marked  Unmarked  Date  From                     Subject
+        1       1         1  -     Mama <mama@example.org>  News
+      """)
+  })
+}
