@@ -46,12 +46,13 @@ Mail
 - A line that begins with `>` is a quote, and so is a line ending in `wrote:` just before one. The rest of a message is left out after an "Original Message" or "Forwarded message" heading, a block of From and Sent, Date, To or Subject lines, or any other `wrote:` line that begins with "On", has a number or an address, or says "you wrote:".
 - In HTML, a block ends a sentence, a picture separates words, and struck-out text isn't read. A flowed line never runs on into a quote or a heading.
 - Text labeled ASCII, Latin-1 or Windows-1252 is read as UTF-8 if it's valid as that, and otherwise Latin-1 is read as Windows-1252. Damaged text is never repaired.
+- Direction marks (U+061C, U+200E, U+200F, U+202A to U+202E and U+2066 to U+2069) are dropped from a body, a header and a looked-up phrase, which read and print just as they would without them.
 - An encrypted message is reported and left out, and so is one whose headers break off before saying how it's encoded, or whose text is seen to be cut short.
 
 Words and sentences
 - A sentence ends at `.`, `!`, `?`, `…` or a blank line, or at a line of under 45 characters unless the next begins in lower case.
 - A hyphen separates words, and an apostrophe doesn't, even if it's typed as a backtick or `´`. Numbers, addresses and garbled words such as `?eré` or `à*gbà*do` are skipped.
-- Case, invisible characters and a mark that was typed twice don't make a new spelling. A spelling is shown as its sentence has it, except that a control character is printed as `�`.
+- Case, invisible characters and a mark that was typed twice don't make a new spelling. A spelling is shown as its sentence has it, except that a direction mark is dropped and any other control character is printed as `�`.
 - A sentence is Yoruba if more than half of its words have Yoruba syllables, not counting some common English ones.
 - It's marked if at least half of those words have a mark, and one that isn't capitalized has a tone. In a message that passes that test as a whole, one mark is enough.
 - Both tests skip capitalized words after the first, since people mark names even in unmarked mail.

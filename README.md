@@ -96,6 +96,7 @@ Nothing is proved about the Python, which opens and decodes the mail. Besides th
 these are only tested:
 - that no command changes an mbox file, a Maildir, a folder of .eml files or a single message
 - that the same letters read alike from each kind of source, and that damaged ones are reported
+- that direction marks in the mail or in a phrase change nothing
 - which words `lookup` looks up, the ranking and its counts, the order of cards and questions, which
   sentence is chosen for each, and asking about a word that has one spelling
 - all printing, including that each suggestion is shown with its sentence

@@ -26,6 +26,9 @@ LIKELY_CHARSETS = {
 # The line before each message of an mbox file, such as "From mama Sat Mar 14 09:00:00 2026".
 ENVELOPE = re.compile(rb"From \S+ +\w{3} \w{3} +\d+ \d\d:\d\d")
 ENCRYPTED_TYPES = {"multipart/encrypted", "application/pkcs7-mime", "application/x-pkcs7-mime"}
+# These come unseen with pasted text. They're dropped as soon as it's decoded, since they would hide
+# the spaces and line ends beside them. readings.stet drops the same ones from a phrase.
+DIRECTION_MARKS = re.compile("[\u061c\u200e\u200f\u202a-\u202e\u2066-\u2069]")
 
 
 class Unreadable(Exception):
@@ -124,8 +127,14 @@ def parse(raw):
 def header(message, name):
     """Reads any header as free text, since the address parser raises on some real addresses."""
     value = next((value for key, value in message.raw_items() if key.lower() == name), "")
-    text = str(email.policy.default.header_fetch_parse("subject", value))
-    return " ".join(text.encode(errors="replace").decode().split())
+    # A direction mark may be raw UTF-8, which the email module holds as escaped bytes, or in an encoded word.
+    value = DIRECTION_MARKS.sub("", redecoded(value, "utf-8"))
+    text = str(email.policy.default.header_fetch_parse("subject", redecoded(value, "ascii")))
+    return " ".join(DIRECTION_MARKS.sub("", text).encode(errors="replace").decode().split())
+
+
+def redecoded(value, charset):
+    return value.encode(errors="surrogateescape").decode(charset, "surrogateescape")
 
 
 def day_sent(message):
@@ -249,7 +258,8 @@ class HtmlText(HTMLParser):
             self.pieces.append("\n\n")
 
     def handle_data(self, data):
-        if self.hidden:
+        data = DIRECTION_MARKS.sub("", data)  # An entity such as &lrm; has only now been decoded.
+        if self.hidden or not data:
             return
         text = re.sub(r"\s+", " ", data)
         if self.quoted:
@@ -298,5 +308,5 @@ def decoded(part):
             text.encode()  # UTF-7 can hold half of a surrogate pair.
         except UnicodeError:
             continue
-        return text.replace("\r\n", "\n").replace("\r", "\n")
+        return DIRECTION_MARKS.sub("", text).replace("\r\n", "\n").replace("\r", "\n")
     raise Unreadable(f"its text isn't valid {label}")

@@ -4,7 +4,8 @@ import grants
 // A body that can't be decoded exactly is unreadable, since a repair could invent a spelling.
 pub type Body = text(Text) | unreadable(Text)
 
-// `date` is the day as the sender wrote it, in the form 2026-03-14.
+// `date` is the day as the sender wrote it, in the form 2026-03-14. No text here has a direction
+// mark.
 pub data Mail { sender: Text, date: Text?, subject: Text, body: Body }
 
 pub data CantOpen { reason: Text }

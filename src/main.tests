@@ -210,7 +210,7 @@ test "direction marks don't spoil an answer, a sentence's end or a sender" with 
       """)
     expect run_command("list testdata/direction-in-sender.eml") == prints("""
       No.  Marked  Unmarked  Date  From                     Subject
-        1       1         1  -     Mama <mama@example.org>  News
+        1       2         0  -     Mama <mama@example.org>  News
       """)
   })
 }

@@ -58,11 +58,25 @@ pub fn of_sentence(index: Index, sentence: Sentence) -> List<Reading> {
   readings
 }
 
+// mail_reader.py drops the same ones from the mail.
+fn is_direction_mark(char: Char) -> Bool {
+  char is '\u{61c}' | '\u{200e}' | '\u{200f}' | '\u{202a}'..='\u{202e}' | '\u{2066}'..='\u{2069}'
+}
+
+fn without_direction_marks(text: Str) -> Text {
+  var kept = ""
+  for char in text.chars {
+    if not is_direction_mark(char) { kept.push_char(char) }
+  }
+
+  kept
+}
+
 // Reads every word of a phrase that the learner typed.
 pub fn of_phrase(index: Index, phrase: Str) -> List<Reading> {
   claim every each in result { each.is_true_to(index) }
 
   var analyzer = Analyzer()
-  words = analyzer.words(phrase.words().list().join(" "))
+  words = analyzer.words(without_direction_marks(phrase).words().list().join(" "))
   List.filled_by(words.size, at => reading(index, words, at))
 }
