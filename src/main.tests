@@ -214,3 +214,18 @@ test "direction marks don't spoil an answer, a sentence's end or a sender" with 
       """)
   })
 }
+
+test "a message in an unknown transfer encoding is reported and left out" with scenarios {
+  with_tool(() => {
+    ran = run_command("list testdata/transfer-labels")
+    expect ran.exit_code == 1
+    expect ran.stderr
+      == "tonemarks: message 1 was left out, because its transfer encoding, 'quoted_printable', "
+        + "is unknown\n"
+    expect ran.stdout == """
+      No.  Marked  Unmarked  Date  From               Subject
+        2       1         0  -     tunde@example.org  News
+
+      """
+  })
+}
