@@ -22,18 +22,64 @@ def wrapped(text, width, line_end):
 
 
 ENCODINGS = {"base64": in_base64, "quoted-printable": in_quoted_printable}
+PLAIN_LABELS = ["7bit", "7-bit", "8bit", "8-bit", "binary", ""]
+LABEL_STYLES = [" {}", "{}", " {} ", "\t{}\t", "\n {}", " {};", " {}; a=b", " {} (text)", " (a (b)) {}", ' "{}"']
+
+
+def labeled(label):
+    return f"Content-Transfer-Encoding:{label}\n"
+
+
+def multipart(subtype, parts, headers=""):
+    boundary = f"--{subtype}".encode()
+    body = b"".join(boundary + b"\n" + part + b"\n" for part in parts) + boundary + b"--\n"
+    return message(body, f"multipart/{subtype}; boundary={subtype}", headers)
 
 
 def whole_messages():
     """However it's labeled and wrapped, MIME says that this is the same text."""
-    labels = [" {}", "{}", " {} ", "\t{}\t", "\n {}", " {};", " {} (text)", ' "{}"']
     line_ends = ["\n", "\r\n", " \n", "\t \r\n"]
     for name, label, case, width, line_end in itertools.product(
-        ENCODINGS, labels, [str.lower, str.upper], [1, 2, 19], line_ends
+        ENCODINGS, LABEL_STYLES, [str.lower, str.upper], [1, 2, 19], line_ends
     ):
         written = word(next(numbers))
         body = ENCODINGS[name](f"Mo {written}.".encode(), width, line_end)
-        yield message(body, headers=f"Content-Transfer-Encoding:{label.format(case(name))}\n"), {written}
+        yield message(body, headers=labeled(label.format(case(name)))), {written}
+
+    for name, label, case in itertools.product(PLAIN_LABELS, LABEL_STYLES, [str.lower, str.upper]):
+        written = word(next(numbers))
+        yield message(f"Mo {written}.", headers=labeled(label.format(case(name)))), {written}
+
+
+def unknown_labels():
+    """Each label that's one slip of a key from a known one, and some that mailers have used."""
+    known = {*ENCODINGS, *PLAIN_LABELS}
+    labels = {"x-uuencode", "uuencode", "uue", "utf-8", "8bit base64", "7bit, base64", "'base64'", "8bit; base64"}
+    for name in known:
+        for at, skipped, typed in itertools.product(range(len(name) + 1), [0, 1], ["", *"x-_ ./(é"]):
+            labels.add((name[:at] + typed + name[at + skipped :]).strip())
+    for label, content_type in itertools.product(sorted(labels - known), ["text/plain", "text/html"]):
+        yield message(f"Mo {word(next(numbers))}.", content_type, labeled(label)), None
+
+
+def unknown_labels_in_parts():
+    """A label matters just where it's the nearest one to some text that's read."""
+    unknown = labeled(" quoted_printable")
+    other = "Mo r=C3=AD i."
+    text, html = message(other, headers=unknown), message(other, "text/html", unknown)
+    for layout, is_read in [
+        (lambda own: multipart("mixed", [own, text]), False),
+        (lambda own: multipart("mixed", [own, multipart("alternative", [message(" "), html])]), False),
+        (lambda own: multipart("alternative", [own.replace(b"text/plain", b"text/html"), text]), False),
+        (lambda own: multipart("mixed", [own, multipart("related", [message(other)])], unknown), False),
+        (lambda own: multipart("mixed", [own], unknown), True),
+        (lambda own: multipart("alternative", [html, own]), True),
+        (lambda own: multipart("mixed", [own, message(other, "image/png", unknown)]), True),
+        (lambda own: multipart("mixed", [own, message(text, "message/rfc822")]), True),
+        (lambda own: multipart("mixed", [own, b"Content-Disposition: attachment\n" + text]), True),
+    ]:
+        written = word(next(numbers))
+        yield layout(message(f"Mo {written}.", headers=labeled(" 8bit"))), {written} if is_read else None
 
 
 def cut_messages():
@@ -41,7 +87,7 @@ def cut_messages():
     for name in [*ENCODINGS, "8bit"]:
         sentence = f"Mo {word(next(numbers))}.".encode()
         body = ENCODINGS[name](sentence, 19, "\n").encode() if name in ENCODINGS else sentence
-        label = f"Content-Transfer-Encoding: {name}\n"
+        label = labeled(f" {name}")
         for size in range(len(body) + 1):
             part = message(body[:size], headers=label)
             if name == "base64" and size % 4:
@@ -67,4 +113,13 @@ def unfinished_html():
         yield message(f"<p>Mo {written}. {ending}", "text/html"), {written}
 
 
-check_answers([*whole_messages(), *cut_messages(), *messages_cut_after_their_text(), *unfinished_html()])
+check_answers(
+    [
+        *whole_messages(),
+        *unknown_labels(),
+        *unknown_labels_in_parts(),
+        *cut_messages(),
+        *messages_cut_after_their_text(),
+        *unfinished_html(),
+    ]
+)
