@@ -47,6 +47,7 @@ Mail
 - In HTML, a block ends a sentence, a picture separates words, and struck-out text isn't read. A flowed line never runs on into a quote or a heading.
 - Text labeled ASCII, Latin-1 or Windows-1252 is read as UTF-8 if it's valid as that, and otherwise Latin-1 is read as Windows-1252. Damaged text is never repaired.
 - Direction marks (U+061C, U+200E, U+200F, U+202A to U+202E and U+2066 to U+2069) are dropped from a body, a header and a looked-up phrase, which read and print just as they would without them.
+- A message is reported and left out if text that would be read has an unknown transfer encoding. The known labels are 7bit, 7-bit, 8bit, 8-bit, binary, quoted-printable and base64, in any case, and with any quotes, comments or parameters. A missing or empty label is fine, unless the nearest one on a multipart around the text is unknown.
 - An encrypted message is reported and left out, and so is one whose headers break off before saying how it's encoded, or whose text is seen to be cut short.
 
 Words and sentences

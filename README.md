@@ -95,7 +95,8 @@ letters is. That Python gives the same answer for every encoding of a word is on
 Nothing is proved about the Python, which opens and decodes the mail. Besides the jobs named above,
 these are only tested:
 - that no command changes an mbox file, a Maildir, a folder of .eml files or a single message
-- that the same letters read alike from each kind of source, and that damaged ones are reported
+- that the same letters read alike from each kind of source, and that those that are damaged or in an
+  unknown encoding are reported
 - that direction marks in the mail or in a phrase change nothing
 - which words `lookup` looks up, the ranking and its counts, the order of cards and questions, which
   sentence is chosen for each, and asking about a word that has one spelling

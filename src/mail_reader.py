@@ -26,6 +26,9 @@ LIKELY_CHARSETS = {
 # The line before each message of an mbox file, such as "From mama Sat Mar 14 09:00:00 2026".
 ENVELOPE = re.compile(rb"From \S+ +\w{3} \w{3} +\d+ \d\d:\d\d")
 ENCRYPTED_TYPES = {"multipart/encrypted", "application/pkcs7-mime", "application/x-pkcs7-mime"}
+TRANSFER_ENCODINGS = {"", "7bit", "7-bit", "8bit", "8-bit", "binary", "quoted-printable", "base64"}
+# What mailers put around such a label: a comment, which may hold another, or a ";" and any parameters.
+LABEL_EXTRAS = re.compile(r"\((?:[^()]|\([^()]*\))*\)|; ?(?:[\w-]+=.*)?$")
 # These come unseen with pasted text. They're dropped as soon as it's decoded, since they would hide
 # the spaces and line ends beside them. readings.stet drops the same ones from a phrase.
 DIRECTION_MARKS = re.compile("[\u061c\u200e\u200f\u202a-\u202e\u2066-\u2069]")
@@ -144,15 +147,20 @@ def day_sent(message):
         return None
 
 
-def visible_text(part, is_cut_short=False):
-    """Returns the text that a reader sees in `part`, without attachments."""
+def visible_text(part, is_cut_short=False, outer_encoding=""):
+    """Returns the text that a reader sees in `part`, without attachments. `outer_encoding` is the nearest
+    label on the parts around it, which has to be a known one if the text has none of its own."""
     if part.is_attachment():
         return ""
     content_type = part.get_content_type()  # Each call parses the header again.
     if content_type in ("text/plain", "text/html"):
         if is_cut_short:
             raise Unreadable("it's cut short")
-        return plain_text(part) if content_type == "text/plain" else html_text(part)
+        encoding = transfer_encoding(part)
+        if (label := encoding or outer_encoding) not in TRANSFER_ENCODINGS:
+            raise Unreadable(f"its transfer encoding, {label!a}, is unknown")
+        text = decoded(part, encoding)
+        return plain_text(part, text) if content_type == "text/plain" else html_text(text)
     if not content_type.startswith("multipart/"):
         return ""
     if not part.is_multipart():
@@ -163,12 +171,12 @@ def visible_text(part, is_cut_short=False):
     is_alternative = content_type == "multipart/alternative"
     if is_alternative:
         parts.sort(key=lambda each: each.get_content_type() != "text/plain")
-    texts = filter(str.strip, (visible_text(each, each is unfinished) for each in parts))
+    label = transfer_encoding(part) or outer_encoding
+    texts = filter(str.strip, (visible_text(each, each is unfinished, label) for each in parts))
     return next(texts, "") if is_alternative else "\n\n".join(texts)
 
 
-def plain_text(part):
-    text = decoded(part)
+def plain_text(part, text):
     if str(part.get_param("format", "")).lower() != "flowed":
         return text
 
@@ -190,10 +198,10 @@ def plain_text(part):
     return "".join(pieces)
 
 
-def html_text(part):
+def html_text(text):
     parser = HtmlText()
     # close() would turn an unfinished tag into text, in quadratic time. A line end flushes the rest.
-    parser.feed(decoded(part) + "\n")
+    parser.feed(text + "\n")
     if parser.rawdata and not parser.hidden:
         raise Unreadable("it's cut short")
     return "".join(parser.pieces)
@@ -272,9 +280,12 @@ def has_defect(part, kind):
     return any(isinstance(defect, kind) for defect in part.defects)
 
 
-def payload_of(part):
+def transfer_encoding(part):
+    return LABEL_EXTRAS.sub(" ", header(part, "content-transfer-encoding")).strip(' "').lower()
+
+
+def payload_of(part, encoding):
     """Undoes the transfer encoding, which the email module skips if its label has so much as a space."""
-    encoding = re.match(r'"?([\w-]*)', header(part, "content-transfer-encoding").lower())[1]
     if encoding in ("base64", "quoted-printable"):
         del part["content-transfer-encoding"]
     payload = part.get_payload(decode=True)
@@ -294,8 +305,8 @@ def payload_of(part):
     return payload
 
 
-def decoded(part):
-    payload = payload_of(part)
+def decoded(part, encoding):
+    payload = payload_of(part, encoding)
     label = part.get_content_charset() or "us-ascii"
     try:
         charset = codecs.lookup(label).name
