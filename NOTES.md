@@ -1,63 +1,40 @@
 # Notes
 
-## Open questions about the spec
-- **Is a word with no marks unmarked?** Yoruba leaves the middle tone unwritten, so `oko` (farm) is
-  a complete spelling. Here it counts as one only in a sentence that's otherwise marked. Since that's
-  an inference, it can be suggested, but it's never a card's answer.
-- **Is a vertical line below (`e̩`) the same mark as a dot below (`ẹ`)?** Unicode says no, but Yoruba
-  uses them for the same letter, so here they count as one. A cedilla (`ş`) or a bar below (`s̱`)
-  doesn't, though some people type those for a dot.
-- **Is quoted text part of a message?** Here it isn't. It may be the learner's own attempt, which
-  mustn't come back to him as an answer. But quotes are told by their look, which can err both ways:
-  - His words count as the sender's under a heading that isn't English ("De :", "Envoyé :"), under a
-    bare "Sam wrote:" with no `>`, and where they're struck out in HTML but not in its plain twin.
-  - The sender's words are dropped with no warning after "On Sunday Grandma wrote:", or after her own
-    "From: Màmá" and "To: Sam". The alternative is for `list` to say how much each message lost.
-- **Should a spelling count if its writer doesn't vouch for it?** Here any word with a tone does, so
-  "Not òkò but ọkọ̀" offers both, and French "à demain" offers `à`. So does text that HTML hides by a
-  style, or a text file that's attached inline. Trusting only marked Yoruba sentences would also lose
-  "The word for car is ọkọ̀".
-- **Is one mark enough for a sentence of a marked message?** Here it is, so that the middle tone can be
-  learned. But a hurried "Mo lo si oja pelu ọmọ" then teaches `oja`, and raises no question.
-- **Is a `?` next to a letter a question mark, or a letter that a mailer lost?** Inside a word it's
-  taken as lost, so both words of "de?Mo" are skipped. At the end it's taken as a question, so "díẹ̀"
-  sent as "dí?" teaches `dí`. An intact HTML twin isn't used in its place.
-- **Should a message with no final line end be trusted?** Here it is, since many whole ones have none.
-  So a one-part message that was cut after the "ọkọ" of "ọkọ̀" teaches `ọkọ`.
-- **Which words does rule 5 cover?** Here it's those without a tone in an unmarked Yoruba sentence. A
-  Yoruba word in an English sentence isn't asked about, and nor is a bare word in a marked sentence, or
-  a foreign-looking one that nobody has marked. English that has Yoruba's shape, such as "Hi Sam" or
-  "So do I", is asked about.
-
 ## Rules that must always hold
 1. Every spelling that I'm offered was written in the mail that I selected, and I'm shown its sentence.
 2. Spellings that differ in a tone mark or an underdot are never merged.
-3. The same marks count as one spelling, however they were encoded.
+3. The same marks count as one spelling, however they were encoded and however the underdot was typed.
 4. A card's answer is what the writer put in that very sentence, and never a guess.
 5. When my mail has several spellings for a word, or none, I'm told to ask.
 6. My mail is never changed or sent anywhere.
+7. A sentence with no tone mark never teaches me a spelling or gives me a card.
 
 ## Other rules
 Mail
 - Messages are numbered through all the sources in order, whatever is selected. A second copy of a message, with the same sender, day, subject and body, is left out.
 - In an mbox file, `>From ` is read as the writer's own `From `. A `From ` line with no date or headers doesn't begin a message.
 - A message has to match each kind of filter, and any one value of a repeated one. Case and marks are ignored.
-- Plain text is used in preference to its HTML twin. Attachments, forwarded messages and a Maildir's subfolders aren't read.
+- Plain text is used in preference to its HTML twin. Attachments, forwarded messages and a Maildir's subfolders aren't read, but a text file that's attached inline is.
+- Quoted text is left out, since it may be the learner's own attempt. It's told by its look alone, and nothing says how much was dropped.
 - A line that begins with `>` is a quote, and so is a line ending in `wrote:` just before one. The rest of a message is left out after an "Original Message" or "Forwarded message" heading, a block of From and Sent, Date, To or Subject lines, or any other `wrote:` line that begins with "On", has a number or an address, or says "you wrote:".
-- In HTML, a block ends a sentence, a picture separates words, and struck-out text isn't read. A flowed line never runs on into a quote or a heading.
+- In HTML, a block ends a sentence, a picture separates words, and struck-out text isn't read, though text that a style hides is. A flowed line never runs on into a quote or a heading.
 - Text labeled ASCII, Latin-1 or Windows-1252 is read as UTF-8 if it's valid as that, and otherwise Latin-1 is read as Windows-1252. Damaged text is never repaired.
 - Direction marks (U+061C, U+200E, U+200F, U+202A to U+202E and U+2066 to U+2069) are dropped from a body, a header and a looked-up phrase, which read and print just as they would without them.
 - A message is reported and left out if text that would be read has an unknown transfer encoding. The known labels are 7bit, 7-bit, 8bit, 8-bit, binary, quoted-printable and base64, in any case, and with any quotes, comments or parameters. A missing or empty label is fine, unless the nearest one on a multipart around the text is unknown.
 - An encrypted message is reported and left out, and so is one whose headers break off before saying how it's encoded, or whose text is seen to be cut short.
+- A message with no final line end is trusted, so one that was cut after the "ọkọ" of "ọkọ̀" may teach `ọkọ`.
 
 Words and sentences
 - A sentence ends at `.`, `!`, `?`, `…` or a blank line, or at a line of under 45 characters unless the next begins in lower case.
 - A hyphen separates words, and an apostrophe doesn't, even if it's typed as a backtick or `´`. Numbers, addresses and garbled words such as `?eré` or `à*gbà*do` are skipped.
+- A `?` inside a word is a lost letter, so both words of "de?Mo" are skipped. At a word's end it's a question mark, so "díẹ̀" sent as "dí?" teaches `dí`. An intact HTML twin isn't used in its place.
+- A line below (U+0329), cedilla (U+0327), comma below (U+0326), ogonek (U+0328) or bar below (U+0331) is the same mark as a dot below, on any letter. Two of them on one letter count once.
 - Case, invisible characters and a mark that was typed twice don't make a new spelling. A spelling is shown as its sentence has it, except that a direction mark is dropped and any other control character is printed as `�`.
 - A sentence is Yoruba if more than half of its words have Yoruba syllables, not counting some common English ones.
-- It's marked if at least half of those words have a mark, and one that isn't capitalized has a tone. In a message that passes that test as a whole, one mark is enough.
+- It's marked if at least half of those words have a mark, and one that isn't capitalized has a tone. In a message that passes that test as a whole, one tone on any of those words is enough, but an underdot isn't. So "Mo ra ẹja." is unmarked, and is asked about.
 - Both tests skip capitalized words after the first, since people mark names even in unmarked mail.
-- A word with a tone is a spelling wherever it appears. Any other word is one only in a marked sentence, so mail with underdots alone counts as unmarked.
+- A word with a tone is a spelling wherever it appears, as in "The word for car is ọkọ̀", "Not òkò but ọkọ̀" or the French "à demain".
+- Any other word is one only in a marked sentence, where it's taken to be in the middle tone. If it has no marks at all, it's suggested but is never a card's answer.
 
 Suggestions, cards and questions
 - Spellings rank by uses between both neighbors, then by having been beside each, then by uses beside either, then by all uses. Ties keep the mail's order.
@@ -65,4 +42,5 @@ Suggestions, cards and questions
 - There's at most one card for a spelling, from the sentence nearest to seven words. Words with the most spellings come first.
 - A prompt shows square brackets as round ones. It takes the marks off numbers, addresses and garbled words too.
 - If the same sentence was marked in two ways, the words that differ give no card.
+- Rule 5 covers the words without a tone in an unmarked Yoruba sentence, apart from a foreign-looking one that nobody has marked. So Yoruba in an English sentence isn't asked about, and English with Yoruba's shape, such as "Hi Sam", is.
 - There's one question for each doubtful word, about its least supported use. A word with one spelling is doubtful too, unless that was seen beside one of the same neighbors.

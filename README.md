@@ -47,6 +47,15 @@ It exits with 1 if it left out a message that was damaged or couldn't be decoded
 command line, a source that can't be opened or an empty selection, and with 3 if output was lost. It
 reads about 1,000 short messages a second, and holds their text in memory.
 
+## Limits
+- **Some quotes are missed,** so your own attempt can come back as the family's spelling. That happens
+  under a heading that isn't English ("De :", "Envoyé :"), under a bare "Sam wrote:" with no `>`, and
+  where your words are struck out in a message's HTML but not in its plain text.
+- **A relative's words are dropped,** with no warning, after a line that looks like the start of a
+  quote, such as "On Sunday Grandma wrote:", or her own "From: Màmá" and "To: Sam".
+- **A sentence with one tone may still be marked only in part.** In a marked letter, "Mo lo sí oja."
+  counts as marked, so it teaches `oja` and raises no question.
+
 ## What's proved
 The proofs start from the messages that Python has decoded, and stop before anything is printed. Each
 covers one step. That a command runs the right steps on the right values is only tested.
