@@ -78,7 +78,8 @@ letters is. That Python gives the same answer for every encoding of a word is on
 - Every suggestion has the word's letters, comes with a sentence of the selected mail, and is written
   in it byte for byte.
 - The index learns every word that has a tone, and every Yoruba word of a marked sentence. It learns a
-  word with no tone from no other sentence, and a sentence with no marks is never judged to be marked.
+  word with no tone from no other sentence, and a sentence with no tone is never judged to be marked.
+  So one with underdots alone teaches no spelling and gives no card.
 - A word with no marks is offered every spelling of its letters that the index learned, each once. A
   word with some marks is offered just those that fit it. Deciding what fits is only tested.
 

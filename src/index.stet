@@ -24,6 +24,12 @@ pub proof fn is_in_its_sentence(sighting: Sighting) {
   prove appears_at(sighting.sentence.text.bytes, word.form.written.bytes, word.start)
 }
 
+// A sentence with no tone teaches no spelling. It gives no card either, since an answer is a
+// Sighting.
+pub proof fn is_from_a_sentence_with_a_tone(sighting: Sighting) {
+  claim any word in sighting.sentence.words { word.form.has_tone }
+}
+
 // The letters of the words on either side. Their marks are ignored, since unmarked mail has none.
 pub data Neighbors { previous: Text? = none, next: Text? = none }
 

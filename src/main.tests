@@ -210,7 +210,7 @@ test "direction marks don't spoil an answer, a sentence's end or a sender" with 
       """)
     expect run_command("list testdata/direction-in-sender.eml") == prints("""
       No.  Marked  Unmarked  Date  From                     Subject
-        1       2         0  -     Mama <mama@example.org>  News
+        1       1         1  -     Mama <mama@example.org>  News
       """)
   })
 }
@@ -227,5 +227,73 @@ test "a message in an unknown transfer encoding is reported and left out" with s
         2       1         0  -     tunde@example.org  News
 
       """
+  })
+}
+
+test "a hurried sentence in a marked letter is asked about" with scenarios {
+  with_tool(() => {
+    expect run_command("questions testdata/hurried") == prints("""
+      1. Ask mama@example.org about "Mo" (in doubt in 2 places)
+        Mo lo si oja pelu ọmọ. [message 1]
+        How is it marked, and what does it mean?
+
+      2. Ask mama@example.org about "oja" (in doubt in 2 places)
+        Mo lo si oja pelu ọmọ. [message 1]
+        How is it marked, and what does it mean?
+
+      3. Ask mama@example.org about "pelu"
+        Mo lo si oja pelu ọmọ. [message 1]
+        How is it marked, and what does it mean?
+
+      4. Ask mama@example.org about "ọmọ"
+        Mo lo si oja pelu ọmọ. [message 1]
+        How is it marked, and what does it mean?
+      """)
+  })
+}
+
+test "a sentence with underdots alone gives no card" with scenarios {
+  with_tool(() => {
+    expect run_command("cards testdata/underdots-alone.eml") == prints("""
+      Put the marks on each word in brackets.
+
+        1. [Mama] ti de ni ana.
+        2. Mama ti [de] ni ana.
+        3. Mama ti de [ni] ana.
+        4. Mama ti de ni [ana].
+        5. [Baba] ra eja.
+        6. Baba ra [eja].
+
+      Answers
+
+        1. Màmá
+           Màmá ti dé ní àná.
+           message 1, from mama@example.org
+        2. dé
+           Màmá ti dé ní àná.
+           message 1, from mama@example.org
+        3. ní
+           Màmá ti dé ní àná.
+           message 1, from mama@example.org
+        4. àná
+           Màmá ti dé ní àná.
+           message 1, from mama@example.org
+        5. Bàbá
+           Bàbá ra ẹja.
+           message 1, from mama@example.org
+        6. ẹja
+           Bàbá ra ẹja.
+           message 1, from mama@example.org
+      """)
+  })
+}
+
+test "a tone on a later name doesn't make spellings of the other words" with scenarios {
+  with_tool(() => {
+    expect run_command("lookup ọkọ testdata/tone-on-a-name.eml") == prints("""
+        ọkọ
+          1. ọkọ̀  (seen 1 time)
+             Bàbá ra ọkọ̀ tuntun ní àná. [message 1]
+      """)
   })
 }

@@ -34,9 +34,9 @@ pub type Sentence {
   claim every word in @words { is_written_in(@text, word) }
   claim are_words_of(@text, @words)
 
-  // Mail with no marks is never taken for mail in the middle tone.
+  // A sentence with no tone is never taken for one in the middle tone, even if it has underdots.
   claim if @kind is :marked {
-    any word in @words { word.form.has_marks() }
+    any word in @words { word.form.has_tone }
   }
 
 // Whether the word shows how the family spells it.
@@ -59,12 +59,19 @@ const english_words: Set<Text> = Set.of([
 ])
 
 // Counts words, apart from names, which people mark even in mail that has no other marks.
-data Census { words: Int = 0, yoruba: Int = 0, marked: Int = 0, has_tone: Bool = false }
+data Census {
+  words: Int = 0,
+  yoruba: Int = 0,
+  marked: Int = 0,
+  has_tone: Bool = false,
+  has_uncapitalized_tone: Bool = false,
+}
 
 fn Census.of(words: [Word]) -> Census {
+  claim if result.has_uncapitalized_tone { result.has_tone }
   claim if result.has_tone { result.yoruba > 0 }
-  claim if result.marked > 0 {
-    any word in words { word.form.has_marks() }
+  claim if result.has_tone {
+    any word in words { word.form.has_tone }
   }
 
   var census = Census {}
@@ -77,9 +84,8 @@ fn Census.of(words: [Word]) -> Census {
 
     census.yoruba += 1
     if form.has_marks() { census.marked += 1 }
-
-    // The first word may be a name too, so its tone isn't enough.
-    if form.has_tone and not form.is_capitalized() { census.has_tone = true }
+    if form.has_tone { census.has_tone = true }
+    if form.has_tone and not form.is_capitalized() { census.has_uncapitalized_tone = true }
   }
 
   census
@@ -90,16 +96,19 @@ fn Census.add(edit self, other: Census) {
   @yoruba += other.yoruba
   @marked += other.marked
   if other.has_tone { @has_tone = true }
+  if other.has_uncapitalized_tone { @has_uncapitalized_tone = true }
 }
 
 fn Census.is_yoruba(self) -> Bool { @yoruba * 2 > @words }
-fn Census.is_marked(self) -> Bool { @has_tone and @marked * 2 >= @yoruba }
+
+// The first word may be a name too, so its tone isn't enough.
+fn Census.is_marked(self) -> Bool { @has_uncapitalized_tone and @marked * 2 >= @yoruba }
 
 // A sentence that's mostly in the middle tone has few marks, so the rest of its message may vouch
-// for it.
+// for it. It still needs a tone, since a writer in a hurry may type just the underdots.
 fn kind_of(sentence: Census, message: Census) -> Kind {
   if not sentence.is_yoruba() { return :not_yoruba }
-  if sentence.is_marked() or (message.is_marked() and sentence.marked > 0) { return :marked }
+  if sentence.is_marked() or (message.is_marked() and sentence.has_tone) { return :marked }
   :unmarked
 }
 

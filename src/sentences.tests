@@ -25,9 +25,18 @@ test "underdots alone, or a stray tone, don't make a sentence marked" {
   expect kinds(each("Ọkọ mi ti lọ ṣiṣẹ.", "Mo fe ra ọkọ̀ kan.")) == [:unmarked]
 }
 
-test "a marked message vouches for a sentence with few marks, but not for one with none" {
-  expect kinds("Ẹ kú àárọ̀, ṣé ẹ wà dáadáa? Ọkọ mi ti jade. Mo ra oko.")
-    == [:marked, :marked, :unmarked]
+const marked_opening = "Ẹ kú àárọ̀, ṣé ẹ wà dáadáa? Bàbá àti ìyá wà ní ilé."
+
+test "a marked message vouches for a sentence with one tone, even on its first word" {
+  sentence = each("Mo ti jáde lo.", "Bàbá ti jade.", "Ó ti jade.", "Mo ri BÀBÁ mi.")
+  expect kinds("{marked_opening} {sentence}") == [:marked, :marked, :marked]
+  expect kinds(sentence) == [:unmarked]
+}
+
+test "a marked message doesn't vouch for underdots, or for a tone on a name or a foreign word" {
+  sentence =
+    each("Mo ra oko.", "Ọkọ mi ti jade.", "Mo ra ẹja.", "Ọkọ Bísí ti de.", "Mo lọ si café.")
+  expect kinds("{marked_opening} {sentence}") == [:marked, :marked, :unmarked]
 }
 
 test "a word without a tone is a spelling only in a marked sentence" {
@@ -46,7 +55,7 @@ test "a marked word isn't taken for the English one with its letters" {
 }
 
 test "only a message's Yoruba sentences can vouch for another" {
-  expect kinds("The words are ọkọ̀ and ọkọ́, I think. Ọkọ mi.") == [:not_yoruba, :unmarked]
+  expect kinds("The words are ọkọ̀ and ọkọ́, I think. Ọkọ̀ mi.") == [:not_yoruba, :unmarked]
 }
 
 test "a message is read the same way in any encoding" (lines: List<List<Sample>>) {
