@@ -68,8 +68,9 @@ finding where sentences and words end are only tested. So it isn't proved that a
 words are used, or that none of yours is taken for theirs.
 
 **Spellings.** A word's spelling is the letters and marks that Python separated it into. Only case,
-invisible characters, an apostrophe's shape and a repeated mark are dropped, and a line below becomes
-a dot. A word has a tone exactly if it has a grave, acute, circumflex, tilde, macron or caron. Two
+invisible characters, an apostrophe's shape and a repeated mark are dropped. A dot, line, cedilla,
+comma, ogonek or bar below, or several of them, becomes one dot, ahead of the letter's other marks.
+A word has a tone exactly if it has a grave, acute, circumflex, tilde, macron or caron. Two
 words are one spelling exactly if they then have the same letters, with the same marks on each. That
 last proof supposes that Python's marks are all accents from U+0300 to U+036F, and that none of its
 letters is. That Python gives the same answer for every encoding of a word is only tested.

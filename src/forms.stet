@@ -5,7 +5,6 @@ import unicode
 import ./marks { Letter, Marks }
 
 const dot_below = '\u{323}'
-const line_below = '\u{329}'
 
 // A word as somebody wrote it, such as "Ọkọ̀".
 // - `bare` is that without its marks: "Oko".
@@ -63,29 +62,56 @@ fn is_tone(mark: Char) -> Bool {
 
 pub fn is_apostrophe(char: Char) -> Bool { char is '\'' | '’' | '‘' | 'ʼ' | '`' | '´' }
 
-// Each mark once, where it first came, with a line below as a dot below.
-spec fn tidied(marks: [Char]) -> [Char] {
-  last = marks.last() else return []
-  before = tidied(marks[..marks.size - 1])
-  mark = if last == '\u{329}' { '\u{323}' } else { last }
-  if before.has(mark) { before } else { before + [mark] }
+// A dot, line, cedilla, comma, ogonek or bar below.
+spec fn is_underdot_mark(mark: Char) -> Bool {
+  mark is '\u{323}' | '\u{329}' | '\u{327}' | '\u{326}' | '\u{328}' | '\u{331}'
 }
 
-// The order is kept, since grave then acute is a different tune from acute then grave.
+fn is_underdot(mark: Char) -> Bool {
+  claim result == is_underdot_mark(mark)
+
+  mark is '\u{323}' | '\u{326}'..='\u{329}' | '\u{331}'
+}
+
+// Each mark that isn't an underdot once, where it first came.
+spec fn other_marks(marks: [Char]) -> [Char] {
+  last = marks.last() else return []
+  before = other_marks(marks[..marks.size - 1])
+  if is_underdot_mark(last) or before.has(last) { before } else { before + [last] }
+}
+
+// One dot for any number of underdots, and then the other marks.
+spec fn tidied(marks: [Char]) -> [Char] {
+  if marks.any(mark => is_underdot_mark(mark)) {
+    ['\u{323}'] + other_marks(marks)
+  } else {
+    other_marks(marks)
+  }
+}
+
+// The underdot goes first, since Unicode puts a cedilla before some marks that a dot comes after.
+// The others keep their order, since grave then acute is a different tune from acute then grave.
 fn standard_marks(marks: [Char]) -> List<Char> {
   claim result == tidied(marks)
-  claim if marks.all_distinct(mark => mark) and not marks.has(line_below) { result == marks }
-  claim every mark in marks { mark == line_below or result.has(mark) }
-  claim result.has(dot_below) == (marks.has(dot_below) or marks.has(line_below))
-  claim every mark in result {
-    mark != line_below and (mark == dot_below or marks.has(mark))
+  claim if marks.all_distinct(mark => mark) {
+    result
+      == (if result.has(dot_below) { [dot_below] } else { [] })
+        + marks.filter(mark => not is_underdot_mark(mark))
   }
 
+  claim every mark in marks { is_underdot_mark(mark) or result.has(mark) }
+  claim result.has(dot_below) == marks.any(mark => is_underdot_mark(mark))
+  claim every mark in result {
+    mark == dot_below or (marks.has(mark) and not is_underdot_mark(mark))
+  }
+
+  proof only_repeats_are_dropped(marks)
   var standard = List<Char>()
   for mark in marks {
-    _ = standard.push_unique(if mark == line_below { dot_below } else { mark })
+    if not is_underdot(mark) { _ = standard.push_unique(mark) }
   }
 
+  if marks.any(is_underdot) { standard.insert(0, dot_below) }
   standard
 }
 

@@ -15,6 +15,8 @@ test "every encoding of the same marks is one spelling" {
     "o\u{323}ko\u{323}\u{300}",                // decomposed
     "\u{1ecd}k\u{f2}\u{323}",                  // the tone first
     "o\u{329}k\u{f2}\u{329}",                  // lines below
+    "\u{1eb}ko\u{327}\u{300}",                 // an ogonek and a cedilla
+    "o\u{326}k\u{f2}\u{331}",                  // a comma and a bar below
     "\u{1ecd}k\u{1ecd}\u{340}",                // the deprecated tone mark
     "\u{1ecd}\u{323}k\u{1ecd}\u{300}\u{300}",  // keys pressed twice
     "\u{1ecd}\u{ad}k\u{f2}\u{34f}\u{323}",     // invisible characters
@@ -40,13 +42,22 @@ table Tone | mark: Str {
   doubled  | "\u{303}"
 }
 
+table Underdot | mark: Str {
+  dot          | "\u{323}"
+  line         | "\u{329}"
+  cedilla      | "\u{327}"
+  comma        | "\u{326}"
+  ogonek       | "\u{328}"
+  bar          | "\u{331}"
+}
+
 data Sound { base: Base, tone: Tone, has_dot: Bool }
-data Typing { is_composed: Bool, is_tone_first: Bool, uses_line: Bool }
+data Typing { is_composed: Bool, is_tone_first: Bool, underdot: Underdot }
 
 fn typed(sounds: [Sound], typing: Typing) -> Text {
   var text = ""
   for sound in sounds {
-    dot = if not sound.has_dot { "" } else if typing.uses_line { "\u{329}" } else { "\u{323}" }
+    dot = if sound.has_dot { typing.underdot.mark } else { "" }
     text.add(sound.base.text)
     text.add(if typing.is_tone_first { sound.tone.mark + dot } else { dot + sound.tone.mark })
   }
@@ -70,7 +81,12 @@ test "two words have one spelling exactly if they sound the same" (
 }
 
 test "each tone is a spelling of its own, with or without an underdot" {
-  typing = Typing { is_composed: each(false, true), is_tone_first: true, uses_line: false }
+  typing = Typing {
+    is_composed: each(false, true),
+    is_tone_first: true,
+    underdot: each(Underdot.all),
+  }
+
   var spellings = Set<Text>()
   for tone in Tone.all {
     for has_dot in [false, true] {
@@ -79,6 +95,24 @@ test "each tone is a spelling of its own, with or without an underdot" {
       expect form.has_marks() == (has_dot or tone is not :mid)
       expect spellings.add(form.spelling)
     }
+  }
+}
+
+test "two underdots on one letter count once" {
+  (first, second) = (each(Underdot.all), each(Underdot.all))
+  expect Form("s{first.mark}\u{301}{second.mark}").spelling == Form("ṣ\u{301}").spelling
+}
+
+test "an underdot is the same whichever other accent its letter has, and no other is taken for it" {
+  for code in 0x300..0x370 {
+    accent = Char.of(u32(code)) else panic("not a character")
+    dotted = Form("o\u{323}{accent}").spelling
+    for underdot in Underdot.all {
+      expect Form("o{underdot.mark}{accent}").spelling == dotted
+      expect Form("o{accent}{underdot.mark}").spelling == dotted
+    }
+
+    expect (Form("o{accent}").spelling == dotted) == Underdot.all.any(way => way.mark == "{accent}")
   }
 }
 
@@ -110,7 +144,7 @@ test "a spelling completes a word if it has all of the marks that were typed" {
 }
 
 test "a typed mark has to be on the same letter of the spelling" {
-  typing = Typing { is_composed: true, is_tone_first: false, uses_line: false }
+  typing = Typing { is_composed: true, is_tone_first: false, underdot: :dot }
   sounds = [Tone.mid, :low, :high].flat_map(tone => [
     Sound { base: :o, tone, has_dot: false },
     Sound { base: :o, tone, has_dot: true },

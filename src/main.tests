@@ -297,3 +297,39 @@ test "a tone on a later name doesn't make spellings of the other words" with sce
       """)
   })
 }
+
+test "each way of typing an underdot is one spelling, shown as it was written" with scenarios {
+  with_tool(() => {
+    expect run_command("lookup ṣe testdata/underdots-of-each-kind.eml") == prints("""
+        ṣe
+          1. Şé  (seen 4 times)
+             Şé o ti dé? [message 1]
+          2. şe  (seen 1 time)
+             Kí ni o şe ní àná? [message 1]
+      """)
+  })
+}
+
+test "two ways of typing an underdot don't cancel each other's cards" with scenarios {
+  with_tool(() => {
+    expect run_command("cards testdata/ogonek") == prints("""
+      Put the marks on each word in brackets.
+
+        1. Mo [ri] omo naa.
+        2. Mo ri [omo] naa.
+        3. Mo ri omo [naa].
+
+      Answers
+
+        1. rí
+           Mo rí ǫmǫ náà.
+           message 1, from mama@example.org
+        2. ǫmǫ
+           Mo rí ǫmǫ náà.
+           message 1, from mama@example.org
+        3. náà
+           Mo rí ǫmǫ náà.
+           message 1, from mama@example.org
+      """)
+  })
+}

@@ -60,7 +60,8 @@ test "only a message's Yoruba sentences can vouch for another" {
 
 test "a message is read the same way in any encoding" (lines: List<List<Sample>>) {
   body = lines.map(line => line.map(word => word.written).join(" ")).join("\n")
-  decomposed = unicode.nfd(body)
-  other = each(unicode.nfc(body), decomposed, decomposed.replace("\u{323}", "\u{329}"))
+  underdot = each("\u{323}", "\u{329}", "\u{327}", "\u{326}", "\u{328}", "\u{331}")
+  retyped = unicode.nfd(body).replace("\u{323}", underdot)
+  other = each(unicode.nfc(retyped), retyped)
   expect spellings_by_sentence(other) == spellings_by_sentence(body)
 }

@@ -58,3 +58,12 @@ proof fn marks_make_a_spelling_longer(parts: [Letter]) {
 
   if parts.size > 0 { marks_make_a_spelling_longer(parts[1..]) }
 }
+
+proof fn only_repeats_are_dropped(marks: [Char]) {
+  claim every mark in other_marks(marks) { marks.has(mark) and not is_underdot_mark(mark) }
+  claim if marks.all_distinct(mark => mark) {
+    other_marks(marks) == marks.filter(mark => not is_underdot_mark(mark))
+  }
+
+  if marks.size > 0 { only_repeats_are_dropped(marks[..marks.size - 1]) }
+}

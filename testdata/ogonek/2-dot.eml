@@ -1,0 +1,5 @@
+From: tunde@example.org
+Subject: News
+Content-Type: text/plain; charset=utf-8
+
+Mo rí ọmọ náà.
