@@ -20,12 +20,8 @@ proof fn spelling_shows_each_letter(a: [Letter], b: [Letter]) {
   if a.size > 0 { first_letter(a) }
   if b.size > 0 { first_letter(b) }
   if a.size > 0 and b.size > 0 {
-    if a.size > 1 { first_letter(a[1..]) }
-    if b.size > 1 { first_letter(b[1..]) }
     spelling_shows_each_letter(a[1..], b[1..])
     if spelled(a) == spelled(b) {
-      prove spelled(a)[1..] == tidied(a[0].marks) + spelled(a[1..])
-      prove spelled(b)[1..] == tidied(b[0].marks) + spelled(b[1..])
       accents_end_at_a_letter(
         tidied(a[0].marks),
         spelled(a[1..]),
