@@ -1,13 +1,19 @@
 # Notes
 
+## Open questions
+- Should `letters --message N` leave out a sentence that the writer also sent in an earlier message? For now it doesn't, since that message isn't in the draft. Answers are still looked for in all the selected mail.
+- Should a number, an address or a garbled word have to match in an answer? For now they're skipped, as everywhere else, so "Mo rí ọkọ̀ 3." answers "Mo ri oko 2."
+
 ## Rules that must always hold
 1. Every spelling that I'm offered was written in the mail that I selected, and I'm shown its sentence.
 2. Spellings that differ in a tone mark or an underdot are never merged.
 3. The same marks count as one spelling, however they were encoded and however the underdot was typed.
 4. A card's answer is what the writer put in that very sentence, and never a guess.
-5. When my mail has several spellings for a word, or none, I'm told to ask.
+5. When my mail has several spellings for a word, or none, I'm told to ask, except in a place where a reply has settled it.
 6. My mail is never changed or sent anywhere.
 7. A sentence with no tone mark never teaches me a spelling or gives me a card.
+8. A word is settled only by a reply that has that very sentence, and never while the answers that count disagree.
+9. Every word that isn't settled is read and asked about just as if no message were a reply.
 
 ## Other rules
 Mail
@@ -44,3 +50,12 @@ Suggestions, cards and questions
 - If the same sentence was marked in two ways, the words that differ give no card.
 - Rule 5 covers the words without a tone in an unmarked Yoruba sentence, apart from a foreign-looking one that nobody has marked. So Yoruba in an English sentence isn't asked about, and English with Yoruba's shape, such as "Hi Sam", is.
 - There's one question for each doubtful word, about its least supported use. A word with one spelling is doubtful too, unless that was seen beside one of the same neighbors.
+
+Answers and drafts
+- A writer is the address in the sender's last `<…>`, or else the whole sender, as it is when those brackets are empty. Case, spaces around the address and how an accent was encoded are ignored. Mail with no sender has no writer, so it gets no draft, and two such messages aren't from the same writer.
+- A reply is a selected message with "tone marks" in its subject, ignoring case and marks. Anyone may send one, and otherwise it's ordinary mail.
+- An answer to an unmarked sentence is a sentence in another message, a reply, with the same words in the same order, ignoring case and punctuation. Each word keeps its marks, and may gain more. Dates and order don't matter, and one answer may serve several sentences.
+- Each word without a tone is decided by itself. The answers that teach a spelling for it count, or only the writer's own if any of those does. It's settled if at least one counts, and they all give one spelling.
+- `read` credits a settled word to the first answer that counts for it, and shows the credited answers in the mail's order, ahead of the open words. `questions` neither counts nor chooses a settled place.
+- A draft has its writer's unmarked sentences that have a doubtful place. It leaves out one that has an answer or is one, even if that settles nothing, and then one with the same words and marks as an earlier one that's left.
+- Sentences with the most doubtful places come first, and ties keep the mail's order. A writer's earliest sentence gives the draft its place and its "To:" line, even if `--count` then cuts it.
