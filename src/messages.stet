@@ -1,13 +1,26 @@
 // Numbers the mail, and picks out the messages that the learner asked for.
 import text_search
+import unicode
 import ./mail_reader { Mail }
 import ./quoting
 
 // `number` counts from 1 through all of the supplied mail, so a selection doesn't change it.
-// `body` has only the sender's own words.
-pub data Message { number: Int, sender: Text, date: Text?, subject: Text, body: Text }
+// `body` has only the sender's own words. `writer` is the key that one person's messages share.
+pub data Message {
+  number: Int,
+  sender: Text,
+  date: Text?,
+  subject: Text,
+  body: Text,
+  writer: Text?,
+  is_reply: Bool,
+}
+
 pub data Unreadable { number: Int, reason: Text }
 pub data Selected { messages: List<Message> = [], unreadable: List<Unreadable> = [] }
+
+// A draft has this subject, and any message that mentions it is a reply.
+pub const draft_subject = "Tone marks"
 
 pub data NumberRange { first: Int, last: Int } where 1 <= first <= last
 
@@ -37,6 +50,18 @@ fn mentions_any(header: Str, wanted: [Text]) -> Bool {
   wanted.is_empty() or wanted.any(part => text_search.fold(header).contains(text_search.fold(part)))
 }
 
+// Returns what's in the last pair of angle brackets, unless that's blank.
+fn address_in(sender: Str) -> Str? {
+  closed = sender[..try sender.bytes.find_last('>')]
+  opened = try closed.cut_last('<').1
+  address = opened.cut('>').0.trim()
+  if address.is_empty() { none } else { address }
+}
+
+fn writer_of(sender: Str) -> Text? {
+  if sender.is_empty() { none } else { unicode.name_key(address_in(sender) else sender) }
+}
+
 fn Selection.includes(self, number: Int, mail: Mail) -> Bool {
   (@numbers.is_empty() or @numbers.any(range => range.first <= number <= range.last))
     and mentions_any(mail.sender, @senders)
@@ -47,6 +72,8 @@ spec fn Message.is_made_from(self, mail: Mail) -> Bool {
   @sender == mail.sender
     and @date == mail.date
     and @subject == mail.subject
+    and @writer == writer_of(mail.sender)
+    and @is_reply == mentions_any(mail.subject, [draft_subject])
     and mail.body is :text(text)
     and @body == quoting.own_words(text)
 }
@@ -101,6 +128,8 @@ pub fn select(all_mail: [Mail], selection: Selection) -> Selected {
           date: mail.date,
           subject: mail.subject,
           body,
+          writer: writer_of(mail.sender),
+          is_reply: mentions_any(mail.subject, [draft_subject]),
         })
       }
       :unreadable(reason) => selected.unreadable.push(Unreadable { number, reason })

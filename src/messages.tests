@@ -47,6 +47,38 @@ test "bad lists of numbers are refused" {
   expect parse_numbers(each("", "0", "3-2", "1,", "-1", "1-", "1-2-3", "one")) is none
 }
 
+fn message(sender: Str, subject: Str) -> Message {
+  select([mail(sender, subject)], Selection {}).messages[0]
+}
+
+test "a writer is the address in the sender's last angle brackets, in any case" {
+  sender = each(
+    "tunde@example.org",
+    "TUNDE@example.org",
+    "Tunde <Tunde@Example.org>",
+    "< tunde@example.org >",
+    "\"Bisi <bisi@example.org>\" <tunde@example.org>",
+    "Tunde <3 <tunde@example.org>",
+    "Tunde <tunde@example.org> <3",
+    "Tunde <tunde@example.org> :->",
+  )
+  expect message(sender, "").writer == "tunde@example.org"
+}
+
+test "a sender with no address is the writer as a whole, and no sender is no writer" {
+  expect message(each("Màmá", "MÀMÁ", "Ma\u{300}ma\u{301}"), "").writer
+    == message("màmá", "").writer
+  expect message("Màmá", "").writer != message("Mama", "").writer
+  sender = each("tunde <>", "tunde <tunde@example.org", "> tunde <")
+  expect message(sender, "").writer == sender
+  expect message("", "").writer is none
+}
+
+test "a reply has the draft's subject in its own, in any case and with any marks" {
+  expect message("", each("Tone marks", "RE: TONE MARKS", "Re: tóne màrks again")).is_reply
+  expect not message("Tone marks", each("", "Re: News", "Tone mark", "Marks, tone")).is_reply
+}
+
 fn bodies(source: grants.Readable) -> List<Text> {
   :ok(all_mail) = MailReader.read(source) else panic("no mail")
   select(all_mail, Selection {}).messages.map(message => message.body.words().list().join(" "))

@@ -1,15 +1,24 @@
 // Makes sentences for the other tests.
-import ./messages { Message }
+import ./mail_reader { Mail }
+import ./messages { Selection }
 import ./sentences { Sentence }
+
+pub fn news(sender: Str, body: Str) -> Mail {
+  Mail { sender, date: none, subject: "News", body: :text(body) }
+}
+
+// Each gets a subject of its own, so that none is left out as a copy.
+pub fn received(all_mail: [Mail]) -> List<Frozen<Sentence>> {
+  distinct = List.filled_by(all_mail.size, at => {
+    Mail { ..all_mail[at], subject: "{all_mail[at].subject} {at}" }
+  })
+
+  sentences.of_messages(messages.select(distinct, Selection {}).messages)
+}
 
 // Each body is one message.
 pub fn mail(bodies: [Str]) -> List<Frozen<Sentence>> {
-  var messages = List<Message>()
-  for at, body in bodies {
-    messages.push(Message { number: at + 1, sender: "Màmá", date: none, subject: "", body })
-  }
-
-  sentences.of_messages(messages)
+  received(bodies.map(body => news("Màmá", body)))
 }
 
 // A few words, so that generated sentences often share their letters and their neighbors.
