@@ -49,8 +49,6 @@ fn plain_gap(gap: Str) -> Text {
   unicode.nfc(plain).replace("[", "(").replace("]", ")")
 }
 
-fn wording(sentence: Sentence) -> List<Text> { sentence.words.map(word => word.form.letters) }
-
 spec fn has_same_words(a: Sentence, b: Sentence) -> Bool {
   a.words.size == b.words.size
     and every at in 0..a.words.size { a.words[at].form.letters == b.words[at].form.letters }
@@ -116,7 +114,7 @@ fn undisputed_cards(sentences: [Frozen<Sentence>]) -> List<Card> {
   claim every sentence in sentences { covers(result, sentences, sentence) }
 
   var cards = List<Card>()
-  groups = sentences.group_by(sentence => wording(sentence))
+  groups = sentences.group_by(sentence => sentence.wording())
   for _, alike in groups {
     invariant every card in cards { card.is_fair(sentences) }
     invariant every done, group in groups {

@@ -7,6 +7,10 @@ pub fn news(sender: Str, body: Str) -> Mail {
   Mail { sender, date: none, subject: "News", body: :text(body) }
 }
 
+pub fn reply(sender: Str, body: Str) -> Mail {
+  Mail { ..news(sender, body), subject: "Re: Tone marks" }
+}
+
 // Each gets a subject of its own, so that none is left out as a copy.
 pub fn received(all_mail: [Mail]) -> List<Frozen<Sentence>> {
   distinct = List.filled_by(all_mail.size, at => {

@@ -52,6 +52,9 @@ pub fn Sentence.attests(self, form: Form) -> Bool {
 // Whether the writer may have left out some of the word's marks.
 pub fn Sentence.leaves_open(self, form: Form) -> Bool { @kind is :unmarked and not form.has_tone }
 
+// The key that sentences with the same words share, however they're marked.
+pub fn Sentence.wording(self) -> List<Text> { @words.map(word => word.form.letters) }
+
 // Common English words that have the shape of Yoruba ones.
 const english_words: Set<Text> = Set.of([
   "again", "been", "before", "done", "fine", "gone", "here", "home", "hope", "house", "like",
