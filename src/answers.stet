@@ -1,4 +1,5 @@
-// Finds the sentences that the family sent back with their marks.
+// Finds the sentences that the family sent back with their marks, and the words that they settle.
+import ./index { Sighting }
 import ./sentences { Sentence }
 
 // It's in another message, a reply, and has the same words with all of their marks or more.
@@ -62,4 +63,80 @@ fn Replies.answers_to(self, asked: Sentence) -> List<Frozen<Sentence>> {
   if asked.kind is not :unmarked { return [] }
   alike = @by_wording.get(asked.wording()) else return []
   alike.filter(sentence => does_answer(sentence, asked))
+}
+
+spec fn teaches(answer: Sentence, asked: Sentence, at: Int) -> Bool {
+  is_answer_to(answer, asked)
+    and 0 <= at < answer.words.size
+    and answer.attests(answer.words[at].form)
+}
+
+spec fn have_one_writer(a: Sentence, b: Sentence) -> Bool {
+  a.message.writer is some(one) and b.message.writer is some(other) and one == other
+}
+
+// The writer knows which word was meant, so the others count only if the writer hasn't said.
+spec fn counts(answer: Sentence, mail: [Frozen<Sentence>], asked: Sentence, at: Int) -> Bool {
+  teaches(answer, asked, at)
+    and (have_one_writer(answer, asked) or every other in mail {
+      not (teaches(other, asked, at) and have_one_writer(other, asked))
+    })
+}
+
+// The answer counts for a word with no tone, and all that count spell it as this one does.
+spec fn settles(answer: Sentence, mail: [Frozen<Sentence>], asked: Sentence, at: Int) -> Bool {
+  counts(answer, mail, asked, at) and not asked.words[at].form.has_tone and every other in mail {
+    if counts(other, mail, asked, at) {
+      other.words[at].form.spelling == answer.words[at].form.spelling
+    }
+  }
+}
+
+pub spec fn is_settled(mail: [Frozen<Sentence>], asked: Sentence, at: Int) -> Bool {
+  any answer in mail { settles(answer, mail, asked, at) }
+}
+
+// `word` is in the answer that has the credit, and `order` is that answer's place among all of the
+// sentence's answers.
+pub data Settlement { word: Sighting, order: Int }
+
+spec fn Settlement.is_true_to(self, mail: [Frozen<Sentence>], asked: Sentence, at: Int) -> Bool {
+  @word.at == at and mail.has(@word.sentence) and settles(@word.sentence, mail, asked, at)
+}
+
+fn Replies.settle_word(
+  self,
+  answers: [Frozen<Sentence>],
+  asked: Sentence,
+  at: Size,
+) -> Settlement? {
+  proved require at < asked.words.size and are_answers_to(answers, asked, @mail)
+  claim (result is not none) == is_settled(@mail, asked, at)
+  claim if result is some(settlement) { settlement.is_true_to(@mail, asked, at) }
+
+  if asked.words[at].form.has_tone { return none }
+
+  var taught = List<Settlement>()
+  for order, answer in answers {
+    if Sighting.of(answer, at) is some(word) { taught.push(Settlement { word, order }) }
+  }
+
+  writer = asked.message.writer
+  own = taught.filter(each => writer is not none and each.word.sentence.message.writer == writer)
+  counted = if own.is_empty() { taught } else { own }
+  first = try counted.first()
+  is_agreed = counted.all(each => each.word.form().spelling == first.word.form().spelling)
+  if is_agreed { first } else { none }
+}
+
+// Returns what settles each word of the sentence, or none for a word that isn't settled.
+pub fn Replies.settle(self, asked: Sentence) -> List<Settlement?> {
+  claim result.size == asked.words.size
+  claim every at, found in result { (found is not none) == is_settled(@mail, asked, at) }
+  claim every at, found in result {
+    if found is some(settlement) { settlement.is_true_to(@mail, asked, at) }
+  }
+
+  answers = @answers_to(asked)
+  List.filled_by(asked.words.size, at => @settle_word(answers, asked, at))
 }

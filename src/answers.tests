@@ -36,3 +36,57 @@ test "only an unmarked sentence has answers" {
   expect answers([news("Tunde", "Mo rí ọkọ̀."), reply("Màmá", "Mo rí ọkọ̀.")]).is_empty()
   expect answers([news("Tunde", "The oko is red."), reply("Màmá", "The ọkọ̀ is red.")]).is_empty()
 }
+
+// Each word of the first sentence as it's settled, with the message that has the credit.
+fn settled(all_mail: [Mail]) -> Text {
+  mail = samples.received(all_mail)
+  Replies.of(mail)
+    .settle(mail[0])
+    .map(found => match found {
+      some(each) => "{each.word.form().written}:{each.word.sentence.message.number}"
+      none => "-"
+    })
+    .join(" ")
+}
+
+test "an answer settles the toneless words that it teaches" {
+  asked = news("Tunde", "Mo ri oko Bísí.")
+  expect settled([asked, reply("Màmá", "Mo rí ọkọ̀ Bísí.")]) == "Mo:2 rí:2 ọkọ̀:2 -"
+  expect settled([asked, reply("Màmá", "Mo ri ọkọ̀ Bísí.")]) == "- - ọkọ̀:2 -"
+  expect settled([asked, reply("Màmá", "Mo ri ọkọ Bísí.")]) == "- - - -"
+}
+
+test "a foreign word is settled only by a tone" {
+  asked = news("Tunde", "Mo ri Sam.")
+  expect settled([asked, reply("Màmá", "Mo rí Sam.")]) == "Mo:2 rí:2 -"
+  expect settled([asked, reply("Màmá", "Mo rí Sám.")]) == "Mo:2 rí:2 Sám:2"
+}
+
+test "a word stays open while answers disagree, however many are on one side" {
+  asked = news("Tunde", "Mo ri oko.")
+  vehicle = reply("Màmá", "Mo rí ọkọ̀.")
+  other = reply(each("Màmá", "Bísí"), each("Mo rí ọkọ́.", "Mo rí òkò.", "Mo rí oko. Bàbá dé."))
+  expect settled([asked, vehicle, vehicle, other]) == "Mo:2 rí:2 -"
+  expect settled([asked, reply("Màmá", "Mo rí ọkọ̀. Mo rí ọkọ́.")]) == "Mo:2 rí:2 -"
+  expect settled([asked, vehicle, reply("Bísí", "MO RÍ ǪKǪ̀ ."), vehicle]) == "Mo:2 rí:2 ọkọ̀:2"
+}
+
+test "the writer's answers outrank the others, for just the words that they teach" {
+  asked = news("Tunde <t@example.org>", "Mo ri oko naa.")
+  other = reply("Màmá", "Mo rí ọkọ̀ náà.")
+  own = reply("T@example.org", "Mo ri ọkọ́ naa.")
+  expect settled([asked, other, own]) == "Mo:2 rí:2 ọkọ́:3 náà:2"
+  expect settled([asked, other, own, reply("t@example.org", "Mo ri ọkọ̀ naa.")])
+    == "Mo:2 rí:2 - náà:2"
+  expect settled([asked, other, reply("t@example.org", "Mo rí ọkọ̀ náà.")])
+    == "Mo:3 rí:3 ọkọ̀:3 náà:3"
+}
+
+test "two messages with no sender aren't from one writer" {
+  expect settled([news("", "Mo ri oko."), reply("Màmá", "Mo rí ọkọ̀."), reply("", "Mo rí ọkọ́.")])
+    == "Mo:2 rí:2 -"
+}
+
+test "each word of a sentence is decided by itself, even if it's there twice" {
+  expect settled([news("Tunde", "Oko ra oko."), reply("Màmá", "Ọkọ rà ọkọ̀.")]) == "Ọkọ:2 rà:2 ọkọ̀:2"
+}
