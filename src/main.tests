@@ -333,3 +333,81 @@ test "two ways of typing an underdot don't cancel each other's cards" with scena
       """)
   })
 }
+
+test "read shows a sentence's settled words, from answers typed between the quotes" with scenarios {
+  with_tool(() => {
+    expect run_command("read testdata/answers/answered.mbox") == prints("""
+      Baba ti ra oko tuntun. [message 2]
+        Settled by Tunde <tunde@example.org>: Bàbá, ti, ra, ọkọ̀, tuntun
+          Bàbá ti ra ọkọ̀ tuntun! [message 3]
+
+      A maa lo si oko ni ola. [message 2]
+        Settled by Tunde <tunde@example.org>: A, máa, lọ, sí, oko, ní, ọ̀la
+          A máa lọ sí oko ní ọ̀la. [message 3]
+      """)
+  })
+}
+
+test "read leaves a word open while the answers disagree" with scenarios {
+  with_tool(() => {
+    expect run_command("read testdata/answers/disagreeing.mbox") == prints("""
+      Mo ri oko naa. [message 1]
+        Settled by mama@example.org: Mo, rí, náà
+          Mo rí ọkọ̀ náà. [message 2]
+        oko
+          1. ọkọ̀  (seen 1 time, 1 between ri and naa)
+             Mo rí ọkọ̀ náà. [message 2]
+          2. ọkọ́  (seen 1 time, 1 between ri and naa)
+             Mo rí ọkọ́ náà. [message 3]
+      """)
+  })
+}
+
+test "read credits each answer with its own words, in the mail's order" with scenarios {
+  with_tool(() => {
+    expect run_command("read --message 1 testdata/answers/own-writer.mbox") == prints("""
+      Mo ri oko naa. [message 1]
+        Settled by mama@example.org: Mo, rí, náà
+          Mo rí ọkọ̀ náà. [message 2]
+        Settled by TUNDE@example.org: ọkọ́
+          Mo ri ọkọ́ naa. [message 3]
+      """)
+  })
+}
+
+test "a sentence that drops a mark or has no tone settles nothing" with scenarios {
+  with_tool(() => {
+    expect run_command("read --message 1 testdata/answers/dropped-marks.mbox") == prints("""
+      Mo ri ọkọ. [message 1]
+        Mo
+          1. Mo  (seen 1 time, 1 before ri)
+             Mo rí òkò. [message 2]
+        ri
+          1. rí  (seen 1 time, 1 between mo and oko)
+             Mo rí òkò. [message 2]
+        ọkọ: no spelling in the marked mail
+
+      Mo ra eja. [message 1]
+        Mo
+          1. Mo  (seen 1 time)
+             Mo rí òkò. [message 2]
+        ra: no spelling in the marked mail
+        eja: no spelling in the marked mail
+      """)
+  })
+}
+
+test "questions pass over a settled place, but not the same word in another sentence"
+    with scenarios {
+  with_tool(() => {
+    expect run_command("questions testdata/answers/one-of-two.mbox") == prints("""
+      1. Ask Tunde <tunde@example.org> about "oko"
+        Mo ri oko re. [message 1]
+        Is it one of these, or another word?
+          1. ọkọ́  (seen 1 time, 1 between ri and re)
+             Mo rí ọkọ́ rẹ. [message 2]
+          2. ọkọ̀  (seen 1 time, 1 after ri)
+             Mo rí ọkọ̀ náà. [message 3]
+      """)
+  })
+}

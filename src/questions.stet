@@ -1,4 +1,5 @@
 // Finds the unmarked words that only the family can settle.
+import ./answers { Replies, is_settled }
 import ./index { Index, Support }
 import ./readings { Reading }
 import ./sentences { Sentence, Word }
@@ -24,15 +25,18 @@ fn best_support(reading: Reading) -> Support {
   reading.suggestions.first()?.support else Support { total: 0 }
 }
 
-spec fn needs_asking(index: Index, sentence: Sentence, word: Word) -> Bool {
+spec fn needs_asking(index: Index, sentence: Sentence, at: Int, word: Word) -> Bool {
   readings.is_unmarked(sentence, word)
+    and not is_settled(index.mail, sentence, at)
     and (index.has_several_spellings_for(word.form)
       or (word.form.is_yoruba and index.has_no_spelling_for(word.form)))
 }
 
 spec fn Question.is_true_to(self, index: Index) -> Bool {
   index.mail.has(@sentence)
-    and (any word in @sentence.words { word.form == @reading.form })
+    and (any at, word in @sentence.words {
+      word.form == @reading.form and not is_settled(index.mail, @sentence, at)
+    })
     and @reading.is_true_to(index)
     and (@doubt is :no_spelling) == (@reading.suggestions.size == 0)
     and (@doubt is :several_spellings) == (@reading.suggestions.size > 1)
@@ -45,16 +49,16 @@ spec fn are_sound(by_word: Map<Text, Question>, index: Index) -> Bool {
 }
 
 spec fn is_covered(sentence: Sentence, by_word: Map<Text, Question>, index: Index) -> Bool {
-  every word in sentence.words {
-    if needs_asking(index, sentence, word) { by_word.has(word.form.spelling) }
+  every at, word in sentence.words {
+    if needs_asking(index, sentence, at, word) { by_word.has(word.form.spelling) }
   }
 }
 
 // Returns one question for each word, about the use that the mail says least about.
 pub fn to_ask(index: Index) -> List<Question> {
   claim every sentence in index.mail {
-    every word in sentence.words {
-      if needs_asking(index, sentence, word) {
+    every at, word in sentence.words {
+      if needs_asking(index, sentence, at, word) {
         any question in result { question.reading.form.spelling == word.form.spelling }
       }
     }
@@ -62,12 +66,13 @@ pub fn to_ask(index: Index) -> List<Question> {
 
   claim every question in result { question.is_true_to(index) }
 
+  replies = Replies.of(index.mail)
   var by_word = Map<Text, Question>()
   for done, sentence in index.mail {
     invariant are_sound(by_word, index)
     invariant every earlier in index.mail[..done] { is_covered(earlier, by_word, index) }
 
-    found = readings.of_sentence(index, sentence)
+    found = readings.of_sentence(index, sentence, replies.settle(sentence))
     for at, reading in found {
       invariant are_sound(by_word, index)
       invariant every earlier in index.mail[..done] { is_covered(earlier, by_word, index) }

@@ -1,4 +1,4 @@
-import ./samples { Sample }
+import ./samples { Sample, news, reply }
 
 fn asked(bodies: [Str]) -> List<Text> {
   mail = samples.mail(bodies)
@@ -57,4 +57,20 @@ test "an unmarked word with no spelling or several is always asked about" (
   mail = marked + samples.mail(["mi {word.letters} si"])
   is_asked = to_ask(Index.of(mail)).any(each => each.reading.form.spelling == word.letters)
   expect is_asked or spellings.size == 1
+}
+
+test "a settled place isn't counted or chosen, and the same word elsewhere still is" {
+  mail = samples.received([
+    news("Tunde", "Oko dara. Oko da. Oko da ju."),
+    news("Màmá", "Ọkọ́ dé. Ó dà jù."),
+    reply("Màmá", "Ọkọ̀ dára."),
+  ])
+  expect to_ask(Index.of(mail)).map(each => "{each.places}: {each.sentence.text}")
+    == ["2: Oko da.", "1: Oko da."]
+}
+
+test "an answer that's unmarked is itself asked about" {
+  mail = samples.received([news("Tunde", "Mo ri oko."), reply("Màmá", "Mo ri ọkọ̀.")])
+  expect to_ask(Index.of(mail)).map(each => "{each.reading.form.written} {each.places}")
+    == ["Mo 2", "ri 2"]
 }

@@ -1,4 +1,5 @@
 // Pairs each unmarked word with the spellings that it might stand for.
+import ./answers { Settlement }
 import ./forms { Form }
 import ./index { Index, Neighbors, Suggestion, is_spelled_like }
 import ./sentences { Analyzer, Sentence, Word }
@@ -33,15 +34,19 @@ fn reading(index: Index, words: [Word], at: Size) -> Reading {
   Reading { form, suggestions: index.suggest(form, Neighbors.of(words, at)) }
 }
 
-// Leaves out a foreign word, unless the family has marked it somewhere, as they may a name.
-pub fn of_sentence(index: Index, sentence: Sentence) -> List<Reading> {
+// Leaves out a settled word. It leaves out a foreign one too, unless the family has marked it
+// somewhere, as they may a name.
+pub fn of_sentence(index: Index, sentence: Sentence, settled: [Settlement?]) -> List<Reading> {
+  proved require settled.size == sentence.words.size
   claim every each in result {
-    each.is_true_to(index)
-      and any word in sentence.words { word.form == each.form and is_unmarked(sentence, word) }
+    each.is_true_to(index) and any at, word in sentence.words {
+      word.form == each.form and is_unmarked(sentence, word) and settled[at] is none
+    }
   }
 
-  claim every word in sentence.words {
+  claim every at, word in sentence.words {
     if is_unmarked(sentence, word)
+        and settled[at] is none
         and (word.form.is_yoruba or index.has_several_spellings_for(word.form)) {
       any each in result { each.form == word.form }
     }
@@ -49,7 +54,7 @@ pub fn of_sentence(index: Index, sentence: Sentence) -> List<Reading> {
 
   var readings = List<Reading>()
   for at, word in sentence.words {
-    if not sentence.leaves_open(word.form) { continue }
+    if not sentence.leaves_open(word.form) or settled[at] is not none { continue }
 
     found = reading(index, sentence.words, at)
     if word.form.is_yoruba or not found.suggestions.is_empty() { readings.push(found) }

@@ -2,6 +2,7 @@
 import csv
 import printf
 import unicode
+import ./answers { Replies, Settlement }
 import ./cards { Card }
 import ./index { Index, Suggestion }
 import ./messages { Message }
@@ -66,15 +67,32 @@ pub fn possibilities(readings: [Reading]) -> Text {
   text
 }
 
+// Each answer that has any credit is shown once, under the words that it's credited with.
+fn settlement_lines(settled: [Settlement?]) -> Text {
+  in_order = settled.filter_map(each => each).sorted_by(each => each.order)
+  var text = ""
+  for credited in in_order.chunks_by(each => each.order) {
+    answer = credited[0].word.sentence
+    words = credited.map(each => each.word.form().written).join(", ")
+    text.add(line("  Settled by {answer.message.sender}: {words}"))
+    text.add(line("    {quotation(answer)}"))
+  }
+
+  text
+}
+
 // This can be many times as long as the mail, so it's passed on a sentence at a time.
 pub fn annotate<E>(index: Index, sentences: [Frozen<Sentence>], add: fn([u8]) fails E) {
+  replies = Replies.of(index.mail)
   var is_first = true
   for sentence in sentences {
-    found = readings.of_sentence(index, sentence)
-    if found.is_empty() { continue }
+    settled = replies.settle(sentence)
+    found = readings.of_sentence(index, sentence, settled)
+    notes = settlement_lines(settled) + possibilities(found)
+    if notes.is_empty() { continue }
 
     if not is_first { add("\n") }
-    add(line(quotation(sentence)) + possibilities(found))
+    add(line(quotation(sentence)) + notes)
     is_first = false
   }
 

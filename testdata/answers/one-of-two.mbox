@@ -1,0 +1,20 @@
+From family Sat Mar 14 09:00:00 2026
+From: Tunde <tunde@example.org>
+Subject: News
+Content-Type: text/plain; charset=utf-8
+
+Mo ri oko naa. Mo ri oko re.
+
+From family Sat Mar 14 09:00:00 2026
+From: Tunde <tunde@example.org>
+Subject: Later
+Content-Type: text/plain; charset=utf-8
+
+Mo rí ọkọ́ rẹ.
+
+From family Sat Mar 14 09:00:00 2026
+From: Tunde <tunde@example.org>
+Subject: Re: Tone marks
+Content-Type: text/plain; charset=utf-8
+
+Mo rí ọkọ̀ náà.
