@@ -65,6 +65,30 @@ fn Replies.answers_to(self, asked: Sentence) -> List<Frozen<Sentence>> {
   alike.filter(sentence => does_answer(sentence, asked))
 }
 
+pub spec fn is_unanswered(mail: [Frozen<Sentence>], sentence: Sentence) -> Bool {
+  sentence.kind is :unmarked and every other in mail {
+    not is_answer_to(other, sentence) and not is_answer_to(sentence, other)
+  }
+}
+
+// Returns the unmarked sentences that neither have an answer nor are one, in the mail's order.
+pub fn unanswered(mail: [Frozen<Sentence>]) -> List<Frozen<Sentence>> {
+  claim every sentence in result { mail.has(sentence) and is_unanswered(mail, sentence) }
+  claim every sentence in mail {
+    if is_unanswered(mail, sentence) { result.has(sentence) }
+  }
+
+  replies = Replies.of(mail)
+  unmarked = mail.filter(sentence => sentence.kind is :unmarked)
+  by_wording = unmarked.group_by(sentence => sentence.wording())
+  unmarked.filter(sentence => {
+    is_answer = sentence.message.is_reply
+      and by_wording.get(sentence.wording()) is some(alike)
+      and alike.any(asked => does_answer(sentence, asked))
+    not is_answer and replies.answers_to(sentence).is_empty()
+  })
+}
+
 spec fn teaches(answer: Sentence, asked: Sentence, at: Int) -> Bool {
   is_answer_to(answer, asked)
     and 0 <= at < answer.words.size

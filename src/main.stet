@@ -6,6 +6,7 @@ import grants
 import io
 import system
 import ./cards
+import ./drafts
 import ./index { Index }
 import ./mail_reader { Mail, MailReader }
 import ./messages { Message, Selected, Selection }
@@ -29,6 +30,7 @@ type Command =
   | lookup(phrase: Text, mail: Sources)  // do the same for a word or a phrase that you type
   | cards(mail: Sources, Cards)          // make practice cards from the marked sentences
   | questions(mail: Sources)             // list what to ask the family
+  | letters(mail: Sources, Letters)      // draft a letter that asks each writer for the marks
 
 data Read {
   message: Int?,  // read only this message, with the spellings from all that are selected
@@ -42,6 +44,13 @@ data Cards {
 }
 
 Cards is cli.Cli { count as "-n --count N" }
+
+data Letters {
+  count: Count = 10,  // put at most N sentences in each draft
+  message: Int?,      // take sentences from only this message
+}
+
+Letters is cli.Cli { count as "-n --count N", message as "-m --message NUMBER" }
 
 type Count = Int where it >= 1, "has to be at least 1"
 type Sources = List<cli.File> where it.size > 0
@@ -59,7 +68,8 @@ fn Command.sources(self) -> [cli.File] {
       | :read(sources, _)
       | :lookup(_, sources)
       | :cards(sources, _)
-      | :questions(sources) => sources
+      | :questions(sources)
+      | :letters(sources, _) => sources
   }
 }
 
@@ -103,11 +113,14 @@ fn select_messages(options: Options) -> Selected {
 
 fn index_of(messages: [Message]) -> Index { Index.of(sentences.of_messages(messages)) }
 
-fn print_readings(messages: [Message], only: Int?, add: fn([u8]) fails io.Error) {
+fn check_selected(messages: [Message], only: Int?) {
   if only is some(number) and not messages.any(message => message.number == number) {
     fail Refusal { reason: "message {number} isn't among those that were selected and readable" }
   }
+}
 
+fn print_readings(messages: [Message], only: Int?, add: fn([u8]) fails io.Error) {
+  check_selected(messages, only)
   index = index_of(messages)
   wanted = index.mail.filter(sentence => only is none or sentence.message.number == only)
   report.annotate(index, wanted, add)
@@ -128,6 +141,10 @@ fn print_results(command: Command, messages: [Message], add: fn([u8]) fails io.E
       add(if options.csv { report.card_csv(deck) } else { report.card_sheet(deck) })
     }
     :questions(_) => add(report.question_list(questions.to_ask(index_of(messages))))
+    :letters(_, options) => {
+      check_selected(messages, options.message)
+      add(report.letters(drafts.to_send(index_of(messages), options.message, options.count)))
+    }
   }
 }
 

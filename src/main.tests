@@ -175,7 +175,7 @@ test "no command prints anything from a message that isn't selected" with scenar
 }
 
 test "no command prints the mail's control characters" with scenarios {
-  command = each("list", "read", "lookup baba", "cards", "cards --csv", "questions")
+  command = each("list", "read", "lookup baba", "cards", "cards --csv", "questions", "letters")
   with_tool(() => {
     printed = run_command("{command} testdata/hostile.mbox").stdout
     expect printed.contains("\u{fffd}")
@@ -409,5 +409,70 @@ test "questions pass over a settled place, but not the same word in another sent
           2. ọkọ̀  (seen 1 time, 1 after ri)
              Mo rí ọkọ̀ náà. [message 3]
       """)
+  })
+}
+
+test "letters has a draft for each writer" with scenarios {
+  with_tool(() => {
+    expect run_command("letters testdata/answers/writers.mbox") == prints("""
+      To: Tunde <tunde@example.org>
+      Subject: Tone marks
+
+      Please type each of these again, with all of its marks.
+
+      > Mu owo wa fun mi.
+      > O dabo.
+      > Baba ti lo.
+
+      To: bisi@example.org
+      Subject: Tone marks
+
+      Please type each of these again, with all of its marks.
+
+      > Mo ra oko.
+      """)
+  })
+}
+
+test "letters takes a message and a count" with scenarios {
+  with_tool(() => {
+    expect run_command("letters --message 1 --count 2 testdata/answers/one-message.mbox")
+      == prints("""
+        To: Tunde <tunde@example.org>
+        Subject: Tone marks
+
+        Please type each of these again, with all of its marks.
+
+        > Baba ko lo sibe.
+        > Mo ra eja.
+        """)
+  })
+}
+
+test "letters leaves out a sentence that has an answer, and the answer too" with scenarios {
+  with_tool(() => {
+    expect run_command("letters testdata/answers/all-answered.mbox") == prints("""
+      There's nothing to ask.
+      """)
+  })
+}
+
+test "letters refuses a bad count or message, as cards and read do" with scenarios {
+  with_tool(() => {
+    mail = "testdata/family.mbox"
+    count = each("-n 0", "--count -1", "-n two")
+    ran = run_command("letters {mail} {count}")
+    expect ran.exit_code == 2 and ran.stdout == ""
+    expect ran.stderr.lines()[0] == run_command("cards {mail} {count}").stderr.lines()[0]
+    expect run_command("letters {mail} -m 3 --pick 1")
+      == refuses("message 3 isn't among those that were selected and readable")
+  })
+}
+
+test "a reply that isn't selected answers nothing" with scenarios {
+  with_tool(() => {
+    mail = "testdata/answers/answered.mbox --pick 1-2"
+    expect not run_command("read {mail}").stdout.contains("Settled")
+    expect run_command("letters {mail}").stdout.contains("> Baba ti ra oko tuntun.\n")
   })
 }

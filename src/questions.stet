@@ -1,5 +1,5 @@
 // Finds the unmarked words that only the family can settle.
-import ./answers { Replies, is_settled }
+import ./answers { Replies, Settlement, is_settled }
 import ./index { Index, Support }
 import ./readings { Reading }
 import ./sentences { Sentence, Word }
@@ -16,6 +16,12 @@ fn doubt_about(reading: Reading) -> Doubt? {
     [only] => if only.context is none { :unconfirmed } else { none }
     else => :several_spellings
   }
+}
+
+// For a sentence that has no answer, and so no settled word.
+pub fn doubtful_places(index: Index, sentence: Sentence) -> Int {
+  settled = List<Settlement?>.filled(sentence.words.size, none)
+  readings.of_sentence(index, sentence, settled).count(reading => doubt_about(reading) is not none)
 }
 
 // `places` counts the doubtful uses of the word, of which `sentence` has one.

@@ -4,8 +4,9 @@ import printf
 import unicode
 import ./answers { Replies, Settlement }
 import ./cards { Card }
+import ./drafts { Draft }
 import ./index { Index, Suggestion }
-import ./messages { Message }
+import ./messages { Message, draft_subject }
 import ./questions { Doubt, Question }
 import ./readings { Reading }
 import ./sentences { Analyzer, Sentence }
@@ -144,8 +145,10 @@ table wording(doubt: Doubt) -> Str {
   :unconfirmed       => "Is it this, or another word?"
 }
 
+const nothing_to_ask = "There's nothing to ask.\n"
+
 pub fn question_list(questions: [Question]) -> Text {
-  if questions.is_empty() { return "There's nothing to ask.\n" }
+  if questions.is_empty() { return nothing_to_ask }
 
   var entries = List<Text>()
   for at, question in questions {
@@ -161,4 +164,16 @@ pub fn question_list(questions: [Question]) -> Text {
   }
 
   entries.join("\n")
+}
+
+// The sentences are quoted, so that they aren't read as the writer's own when they come back.
+fn letter(draft: Draft) -> Text {
+  var text = line("To: {draft.to}") + line("Subject: {draft_subject}")
+  text.add("\nPlease type each of these again, with all of its marks.\n\n")
+  for sentence in draft.sentences { text.add(line("> {sentence.text}")) }
+  text
+}
+
+pub fn letters(drafts: [Draft]) -> Text {
+  if drafts.is_empty() { nothing_to_ask } else { drafts.map(letter).join("\n") }
 }

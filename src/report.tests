@@ -1,4 +1,4 @@
-import ./samples
+import ./samples { news, reply }
 
 test "control characters in the mail aren't printed" {
   index = Index.of(samples.mail(["Ọkọ̀ dé \u{1b}[2J\u{202e} lánàá."]))
@@ -34,4 +34,16 @@ test "a question says how often its word is in doubt" {
 test "a card from a message with no date names just its sender" {
   deck = cards.deck(Index.of(samples.mail(["Mo dé."])))
   expect card_sheet(deck).ends_with("\n     Mo dé.\n     message 1, from Màmá\n")
+}
+
+test "control characters in an answer or its sender aren't printed" {
+  mail = samples.received([news("Tunde", "Mo de."), reply("M\u{1b}[2J", "Mo \u{1b} dé.")])
+  var printed = List<u8>()
+  annotate(Index.of(mail), mail, text => printed.extend(text))
+  expect printed.utf8() == """
+    Mo de. [message 1]
+      Settled by M\u{fffd}[2J: Mo, dé
+        Mo \u{fffd} dé. [message 2]
+
+    """
 }

@@ -9,7 +9,7 @@ from pathlib import Path
 from letters import message, run, word
 
 MARKS = "\u061c\u200e\u200f\u202a\u202b\u202c\u202d\u202e\u2066\u2067\u2068\u2069"
-COMMANDS = [["list"], ["read"], ["lookup", "ri oko"], ["cards"], ["cards", "--csv"], ["questions"]]
+COMMANDS = [["list"], ["read"], ["lookup", "ri oko"], ["cards"], ["cards", "--csv"], ["questions"], ["letters"]]
 
 # Each "@" becomes a word that no other letter has, so that a change to any one letter shows.
 PLAIN = "Ó rí @.\r\nMo ri oko ati\r\nile.\r\n\r\nSam wrote:\r\n> Ó rà @.\r\nO de?\r\n"

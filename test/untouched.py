@@ -6,7 +6,7 @@ import os
 import subprocess
 from pathlib import Path
 
-COMMANDS = [["list"], ["read"], ["lookup", "oko"], ["cards"], ["cards", "--csv"], ["questions"]]
+COMMANDS = [["list"], ["read"], ["lookup", "oko"], ["cards"], ["cards", "--csv"], ["questions"], ["letters"]]
 LONG_AGO = 1_000_000_000
 
 
