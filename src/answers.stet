@@ -81,12 +81,32 @@ pub fn unanswered(mail: [Frozen<Sentence>]) -> List<Frozen<Sentence>> {
   replies = Replies.of(mail)
   unmarked = mail.filter(sentence => sentence.kind is :unmarked)
   by_wording = unmarked.group_by(sentence => sentence.wording())
-  unmarked.filter(sentence => {
-    is_answer = sentence.message.is_reply
-      and by_wording.get(sentence.wording()) is some(alike)
-      and alike.any(asked => does_answer(sentence, asked))
-    not is_answer and replies.answers_to(sentence).is_empty()
-  })
+  var found = List<Frozen<Sentence>>()
+  for done, sentence in unmarked {
+    invariant every each in found { mail.has(each) and is_unanswered(mail, each) }
+    invariant every earlier in unmarked[..done] {
+      if is_unanswered(mail, earlier) { found.has(earlier) }
+    }
+
+    alike = by_wording.get(sentence.wording()) else panic("each sentence is in its own group")
+    prove every other in mail {
+      if is_answer_to(sentence, other) {
+        other.wording() == sentence.wording() and alike.has(other)
+      }
+    }
+
+    is_answer = sentence.message.is_reply and alike.any(asked => does_answer(sentence, asked))
+    its_answers = replies.answers_to(sentence)
+    prove every other in alike { mail.has(other) }
+    prove if is_answer { not is_unanswered(mail, sentence) }
+    prove if its_answers.size > 0 {
+      is_answer_to(its_answers[0], sentence) and not is_unanswered(mail, sentence)
+    }
+
+    if not is_answer and its_answers.is_empty() { found.push(sentence) }
+  }
+
+  found
 }
 
 spec fn teaches(answer: Sentence, asked: Sentence, at: Int) -> Bool {
@@ -128,6 +148,48 @@ spec fn Settlement.is_true_to(self, mail: [Frozen<Sentence>], asked: Sentence, a
   @word.at == at and mail.has(@word.sentence) and settles(@word.sentence, mail, asked, at)
 }
 
+// Returns the word as each answer that counts for it has it, in the mail's order.
+fn Replies.counted(
+  self,
+  answers: [Frozen<Sentence>],
+  asked: Sentence,
+  at: Size,
+) -> List<Settlement> {
+  proved require at < asked.words.size and are_answers_to(answers, asked, @mail)
+  claim every each in result {
+    each.word.at == at
+      and @mail.has(each.word.sentence)
+      and counts(each.word.sentence, @mail, asked, at)
+  }
+
+  claim every answer in @mail {
+    if counts(answer, @mail, asked, at) {
+      any each in result { each.word.sentence == answer }
+    }
+  }
+
+  var taught = List<Settlement>()
+  for order, answer in answers {
+    invariant every each in taught {
+      each.word.at == at
+        and @mail.has(each.word.sentence)
+        and teaches(each.word.sentence, asked, at)
+    }
+
+    invariant every earlier in answers[..order] {
+      if teaches(earlier, asked, at) {
+        any each in taught { each.word.sentence == earlier }
+      }
+    }
+
+    if Sighting.of(answer, at) is some(word) { taught.push(Settlement { word, order }) }
+  }
+
+  writer = asked.message.writer
+  own = taught.filter(each => writer is not none and each.word.sentence.message.writer == writer)
+  if own.is_empty() { taught } else { own }
+}
+
 fn Replies.settle_word(
   self,
   answers: [Frozen<Sentence>],
@@ -140,14 +202,7 @@ fn Replies.settle_word(
 
   if asked.words[at].form.has_tone { return none }
 
-  var taught = List<Settlement>()
-  for order, answer in answers {
-    if Sighting.of(answer, at) is some(word) { taught.push(Settlement { word, order }) }
-  }
-
-  writer = asked.message.writer
-  own = taught.filter(each => writer is not none and each.word.sentence.message.writer == writer)
-  counted = if own.is_empty() { taught } else { own }
+  counted = @counted(answers, asked, at)
   first = try counted.first()
   is_agreed = counted.all(each => each.word.form().spelling == first.word.form().spelling)
   if is_agreed { first } else { none }
@@ -163,4 +218,22 @@ pub fn Replies.settle(self, asked: Sentence) -> List<Settlement?> {
 
   answers = @answers_to(asked)
   List.filled_by(asked.words.size, at => @settle_word(answers, asked, at))
+}
+
+// The learner is never told that a word is settled against what its writer typed in a reply, or by
+// a sentence that has other words.
+pub proof fn never_contradicts_the_writer(
+  mail: [Frozen<Sentence>],
+  asked: Sentence,
+  at: Size,
+  settlement: Settlement,
+) {
+  require settlement.is_true_to(mail, asked, at)
+  claim settlement.word.sentence.message.is_reply
+    and settlement.word.sentence.wording() == asked.wording()
+  claim every own in mail {
+    if is_answer_to(own, asked) and have_one_writer(own, asked) and own.words[at].form.has_tone {
+      own.words[at].form.spelling == settlement.word.form().spelling
+    }
+  }
 }
