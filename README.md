@@ -2,8 +2,8 @@
 
 Some of your family's Yoruba mail has its tone marks, and some has none. `tonemarks` learns spellings
 from the first kind, and shows what the words of the second might stand for. It also makes practice
-cards from real sentences, and a list of questions to ask the family. It has no dictionary, and never
-changes your mail or sends it anywhere.
+cards from real sentences, a list of questions to ask the family, and drafts of letters that ask them.
+It has no dictionary, and never changes your mail or sends it anywhere.
 
 ## Running it
 Building needs Python 3.11 or later and a C compiler. Keep the whole of out/ together.
@@ -15,14 +15,16 @@ Building needs Python 3.11 or later and a C compiler. Keep the whole of out/ tog
     out/tonemarks lookup "ra oko" testdata/family.mbox
     out/tonemarks cards testdata/family.mbox --count 10
     out/tonemarks questions testdata/family.mbox
+    out/tonemarks letters testdata/family.mbox
 
 | Command | What it prints |
 |-|-|
 | `list` | Each message's number, and how many marked and unmarked Yoruba sentences it has |
-| `read` | Each unmarked sentence, with the possible spellings of its words. `--message` reads just one message |
+| `read` | Each unmarked sentence, with the words that replies have settled and the possible spellings of the rest. `--message` reads just one message |
 | `lookup` | The possible spellings of a word or a phrase that you type |
 | `cards` | Sentences with their marks taken off, and then the answers. `--csv` is for a flashcard program |
 | `questions` | The words that your mail can't settle, and who to ask |
+| `letters` | A draft for each writer, which asks for their doubtful sentences again with the marks. `--count` sets how many, by default 10, and `--message` takes them from just one message |
 
 Give it any number of mbox files, Maildirs, single messages or folders of .eml files. Every command
 takes `--from TEXT`, `--subject TEXT` and `--pick 1,3-5` to select messages. Use them to leave out
@@ -47,6 +49,32 @@ It exits with 1 if it left out a message that was damaged or couldn't be decoded
 command line, a source that can't be opened or an empty selection, and with 3 if output was lost. It
 reads about 1,000 short messages a second, and holds their text in memory.
 
+## Asking the family
+`out/tonemarks letters testdata/family.mbox --count 1` prints a draft for you to send:
+
+    To: Tunde <tunde@example.org>
+    Subject: Tone marks
+
+    Please type each of these again, with all of its marks.
+
+    > Mu owo wa fun iyawo mi.
+
+Tunde replies under "Re: Tone marks", and types the sentence on a line of his own:
+
+    > > Mu owo wa fun iyawo mi.
+    Mú owó wá fún ìyàwó mi.
+
+Give the reply along with the rest of your mail, as in
+`out/tonemarks read testdata/family.mbox testdata/answers/from-tunde.eml`, and it now shows:
+
+    Mu owo wa fun iyawo mi. [message 3]
+      Settled by Tunde <tunde@example.org>: Mú, owó, wá, fún, ìyàwó, mi
+        Mú owó wá fún ìyàwó mi. [message 4]
+
+`questions` no longer asks about those words in that sentence, and `letters` moves on to the next.
+Anyone may answer, but the writer's own answer outranks the others. A word stays open while the
+answers that count disagree. Nothing is saved, so the reply has to be selected each time.
+
 ## Limits
 - **Some quotes are missed,** so your own attempt can come back as the family's spelling. That happens
   under a heading that isn't English ("De :", "Envoyé :"), under a bare "Sam wrote:" with no `>`, and
@@ -55,6 +83,17 @@ reads about 1,000 short messages a second, and holds their text in memory.
   quote, such as "On Sunday Grandma wrote:", or her own "From: Màmá" and "To: Sam".
 - **A sentence with one tone may still be marked only in part.** In a marked letter, "Mo lo sí oja."
   counts as marked, so it teaches `oja` and raises no question.
+- **A reply with a changed subject settles nothing,** unless "tone marks" is still in it. It's read as
+  ordinary mail, so it still teaches spellings.
+- **One respelled word spoils an answer.** If "dabo" comes back as "dàábọ̀", or a word is added or
+  dropped, or a mark that was there is lost, it's another sentence. None of its words is settled, and
+  `letters` asks again.
+- **Marks typed inside the quote are lost,** since a line that begins with `>` is never read. The
+  answer has to be on a line of its own.
+- **A partly marked answer may pass for marked.** Its bare words are then settled as middle tones, so
+  "Mo lọ sí oja." settles `oja`, and you're no longer told to ask about it there.
+- **`letters` doesn't ask twice.** A sentence that has an answer is left out, even if the answer has no
+  marks or the answers disagree. `questions` still lists its doubtful words.
 
 ## What's proved
 The proofs start from the messages that Python has decoded, and stop before anything is printed. Each
@@ -90,11 +129,24 @@ letters is. That Python gives the same answer for every encoding of a word is on
 - No card asks for a word if a sentence with the same words shows another spelling in that place.
 - Every other marked Yoruba word of a marked sentence has a card for its spelling, and no spelling has two.
 
-**Questions.** These are about each word without a tone in an unmarked sentence, even if it has underdots.
+**Answers.** An answer is a sentence in another message, a reply, with the same words in the same order,
+each of which fits the unmarked one. Deciding what fits, which messages are replies and who wrote each
+is only tested.
+- A word is settled exactly if it has no tone, at least one answer counts for it, and all that count
+  give one spelling. Those that teach a spelling for it count, or only the writer's own if there are any.
+- The settled spelling is that very word of an answer that counts. It never contradicts an answer in
+  which the writer gave that word a tone.
+
+**Drafts.** A draft is addressed to a sender of its writer's, and has at least one sentence and no more
+than the count. Each is that writer's own and unmarked, neither has an answer nor is one, and is from
+the chosen message if there is one. That every sentence that belongs in a draft is there is only tested.
+
+**Questions.** These are about each word without a tone in an unmarked sentence, even if it has
+underdots, unless it's settled there.
 - If several spellings fit it, or it's shaped like Yoruba and none does, there's a question about it.
   It's also among the words that `read` finds in that sentence.
-- A question's word is in the sentence that it quotes. It's put down as having no spelling, or
-  several, exactly if it offers none, or several.
+- A question's word is in the sentence that it quotes, in a place that isn't settled. It's put down as
+  having no spelling, or several, exactly if it offers none, or several.
 
 ## What's checked as it's built or run
 - Each time that Python separates a word, its letters and marks are checked to add up to that word.
@@ -111,6 +163,9 @@ these are only tested:
 - that direction marks in the mail or in a phrase change nothing
 - which words `lookup` looks up, the ranking and its counts, the order of cards and questions, which
   sentence is chosen for each, and asking about a word that has one spelling
+- which answer is credited, that a settled place isn't counted, and that an open word's ranking and
+  question are as before
+- which sentences of a draft are doubtful or repeats, their order, and each draft's place and sender
 - all printing, including that each suggestion is shown with its sentence
 - judging whether a word or a sentence is Yoruba, and whether a sentence is marked. These are rules of
   thumb, and a writer who marks a word wrongly or only in part is taken at their word

@@ -90,3 +90,8 @@ test "two messages with no sender aren't from one writer" {
 test "each word of a sentence is decided by itself, even if it's there twice" {
   expect settled([news("Tunde", "Oko ra oko."), reply("Màmá", "Ọkọ rà ọkọ̀.")]) == "Ọkọ:2 rà:2 ọkọ̀:2"
 }
+
+test "a partly marked answer that passes for marked settles its bare words too" {
+  expect settled([news("Tunde", "Mo lo si oja."), reply("Tunde", "Mo lọ sí oja.")])
+    == "Mo:2 lọ:2 sí:2 oja:2"
+}

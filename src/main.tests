@@ -476,3 +476,20 @@ test "a reply that isn't selected answers nothing" with scenarios {
     expect run_command("letters {mail}").stdout.contains("> Baba ti ra oko tuntun.\n")
   })
 }
+
+test "the README's round trip settles a sentence, and letters moves on" with scenarios {
+  with_tool(() => {
+    expect run_command("letters testdata/family.mbox --count 1").stdout
+      .ends_with("marks.\n\n> Mu owo wa fun iyawo mi.\n")
+
+    mail = "testdata/family.mbox testdata/answers/from-tunde.eml"
+    expect run_command("read {mail}").stdout.ends_with("""
+      Mu owo wa fun iyawo mi. [message 3]
+        Settled by Tunde <tunde@example.org>: Mú, owó, wá, fún, ìyàwó, mi
+          Mú owó wá fún ìyàwó mi. [message 4]
+
+      """)
+    expect not run_command("questions {mail}").stdout.contains("Mu owo wa")
+    expect run_command("letters {mail} --count 1").stdout.ends_with("> A maa lo si oko ni ola.\n")
+  })
+}
