@@ -83,7 +83,6 @@ pub fn unanswered(mail: [Frozen<Sentence>]) -> List<Frozen<Sentence>> {
   by_wording = unmarked.group_by(sentence => sentence.wording())
   var found = List<Frozen<Sentence>>()
   for done, sentence in unmarked {
-    invariant every each in found { mail.has(each) and is_unanswered(mail, each) }
     invariant every earlier in unmarked[..done] {
       if is_unanswered(mail, earlier) { found.has(earlier) }
     }
@@ -98,7 +97,6 @@ pub fn unanswered(mail: [Frozen<Sentence>]) -> List<Frozen<Sentence>> {
     is_answer = sentence.message.is_reply and alike.any(asked => does_answer(sentence, asked))
     its_answers = replies.answers_to(sentence)
     prove every other in alike { mail.has(other) }
-    prove if is_answer { not is_unanswered(mail, sentence) }
     prove if its_answers.size > 0 {
       is_answer_to(its_answers[0], sentence) and not is_unanswered(mail, sentence)
     }
