@@ -87,7 +87,7 @@ answers that count disagree. Nothing is saved, so the reply has to be selected e
   ordinary mail, so it still teaches spellings.
 - **One respelled word spoils an answer.** If "dabo" comes back as "dàábọ̀", or a word is added or
   dropped, or a mark that was there is lost, it's another sentence. None of its words is settled, and
-  `letters` asks again.
+  `letters` asks again if it still has a doubtful word.
 - **Marks typed inside the quote are lost,** since a line that begins with `>` is never read. The
   answer has to be on a line of its own.
 - **A partly marked answer may pass for marked.** Its bare words are then settled as middle tones, so
