@@ -1,8 +1,7 @@
 # Notes
 
 ## Open questions
-- Should `letters --message N` leave out a sentence that the writer also sent in an earlier message? For now it doesn't, since that message isn't in the draft. Answers are still looked for in all the selected mail.
-- Should a number, an address or a garbled word have to match in an answer? For now they're skipped, as everywhere else, so "Mo rí ọkọ̀ 3." answers "Mo ri oko 2."
+- Should a trusted sentence with no tone at all, such as "Mo ra ẹja.", teach spellings and give cards? The ticket for `--trust` says that each Yoruba sentence in a trusted message does, but it doesn't name rule 7, which forbids that. For now rule 7 wins, so such a sentence teaches nothing, gives no card and, as an answer, settles nothing. Otherwise it counts as marked: `list` counts it so, and nobody is asked about it.
 
 ## Rules that must always hold
 1. Every spelling that I'm offered was written in the mail that I selected, and I'm shown its sentence.
@@ -14,12 +13,15 @@
 7. A sentence with no tone mark never teaches me a spelling or gives me a card.
 8. A word is settled only by a reply that has that very sentence, and never while the answers that count disagree.
 9. Every word that isn't settled is read and asked about just as if no message were a reply.
+10. Trusting a sender never changes whether a sentence in an untrusted message counts as marked.
+11. Without `--trust`, no message is trusted, and every command answers as if there were no such option.
 
 ## Other rules
 Mail
 - Messages are numbered through all the sources in order, whatever is selected. A second copy of a message, with the same sender, day, subject and body, is left out.
 - In an mbox file, `>From ` is read as the writer's own `From `. A `From ` line with no date or headers doesn't begin a message.
 - A message has to match each kind of filter, and any one value of a repeated one. Case and marks are ignored.
+- A message is trusted if its sender has any `--trust` TEXT in it, matched as `--from` matches. So an empty TEXT trusts every message, and a writer's mail under another sender may be untrusted. `--trust` selects nothing, and a TEXT that matches nobody isn't an error.
 - Plain text is used in preference to its HTML twin. Attachments, forwarded messages and a Maildir's subfolders aren't read, but a text file that's attached inline is.
 - Quoted text is left out, since it may be the learner's own attempt. It's told by its look alone, and nothing says how much was dropped.
 - A line that begins with `>` is a quote, and so is a line ending in `wrote:` just before one. The rest of a message is left out after an "Original Message" or "Forwarded message" heading, a block of From and Sent, Date, To or Subject lines, or any other `wrote:` line that begins with "On", has a number or an address, or says "you wrote:".
@@ -28,7 +30,7 @@ Mail
 - Direction marks (U+061C, U+200E, U+200F, U+202A to U+202E and U+2066 to U+2069) are dropped from a body, a header and a looked-up phrase, which read and print just as they would without them.
 - A message is reported and left out if text that would be read has an unknown transfer encoding. The known labels are 7bit, 7-bit, 8bit, 8-bit, binary, quoted-printable and base64, in any case, and with any quotes, comments or parameters. A missing or empty label is fine, unless the nearest one on a multipart around the text is unknown.
 - An encrypted message is reported and left out, and so is one whose headers break off before saying how it's encoded, or whose text is seen to be cut short.
-- A message with no final line end is trusted, so one that was cut after the "ọkọ" of "ọkọ̀" may teach `ọkọ`.
+- A message with no final line end is taken to be whole, so one that was cut after the "ọkọ" of "ọkọ̀" may teach `ọkọ`.
 
 Words and sentences
 - A sentence ends at `.`, `!`, `?`, `…` or a blank line, or at a line of under 45 characters unless the next begins in lower case.
@@ -39,8 +41,9 @@ Words and sentences
 - A sentence is Yoruba if more than half of its words have Yoruba syllables, not counting some common English ones.
 - It's marked if at least half of those words have a mark, and one that isn't capitalized has a tone. In a message that passes that test as a whole, one tone on any of those words is enough, but an underdot isn't. So "Mo ra ẹja." is unmarked, and is asked about.
 - Both tests skip capitalized words after the first, since people mark names even in unmarked mail.
+- In a trusted message, every Yoruba sentence counts as marked. For rule 7, a tone on any of its words is enough, even on a name or a foreign word, but not on one that's skipped.
 - A word with a tone is a spelling wherever it appears, as in "The word for car is ọkọ̀", "Not òkò but ọkọ̀" or the French "à demain".
-- Any other word is one only in a marked sentence, where it's taken to be in the middle tone. If it has no marks at all, it's suggested but is never a card's answer.
+- Any other word is one only in a marked sentence that has a tone, where it's taken to be in the middle tone. If it has no marks at all, it's suggested but is never a card's answer.
 
 Suggestions, cards and questions
 - Spellings rank by uses between both neighbors, then by having been beside each, then by uses beside either, then by all uses. Ties keep the mail's order.
@@ -54,8 +57,8 @@ Suggestions, cards and questions
 Answers and drafts
 - A writer is the address in the sender's last `<…>`, or else the whole sender, as it is when those brackets are empty. Case, spaces around the address and how an accent was encoded are ignored. Mail with no sender has no writer, so it gets no draft, and two such messages aren't from the same writer.
 - A reply is a selected message with "tone marks" in its subject, ignoring case and marks. Anyone may send one, and otherwise it's ordinary mail.
-- An answer to an unmarked sentence is a sentence in another message, a reply, with the same words in the same order, ignoring case and punctuation. Each word keeps its marks, and may gain more. Dates and order don't matter, and one answer may serve several sentences.
-- Each word without a tone is decided by itself. The answers that teach a spelling for it count, or only the writer's own if any of those does. It's settled if at least one counts, and they all give one spelling.
+- An answer to an unmarked sentence is a sentence in another message, a reply, with the same words in the same order, ignoring case and punctuation. Each word keeps its marks, and may gain more. A number, an address or a garbled word needn't match. Dates and order don't matter, and one answer may serve several sentences.
+- Each word without a tone is decided by itself. The answers that teach a spelling for it count, or only the writer's own if any of those does. It's settled if at least one counts, and they all give one spelling. A trusted answer has no more weight than any other.
 - `read` credits a settled word to the first answer that counts for it, and shows the credited answers in the mail's order, ahead of the open words. `questions` neither counts nor chooses a settled place.
-- A draft has its writer's unmarked sentences that have a doubtful place. It leaves out one that has an answer or is one, even if that settles nothing, and then one with the same words and marks as an earlier one that's left.
+- A draft has its writer's unmarked sentences that have a doubtful place. It leaves out one that has an answer or is one, even if that settles nothing, and then one with the same words and marks as an earlier one that's left. With `--message`, only that message's sentences can be earlier ones, but answers are looked for in all the selected mail.
 - Sentences with the most doubtful places come first, and ties keep the mail's order. A writer's earliest sentence gives the draft its place and its "To:" line, even if `--count` then cuts it.
