@@ -6,6 +6,7 @@ import ./quoting
 
 // `number` counts from 1 through all of the supplied mail, so a selection doesn't change it.
 // `body` has only the sender's own words. `writer` is the key that one person's messages share.
+// `is_trusted` means that the learner says its sender always types their marks.
 pub data Message {
   number: Int,
   sender: Text,
@@ -14,6 +15,7 @@ pub data Message {
   body: Text,
   writer: Text?,
   is_reply: Bool,
+  is_trusted: Bool,
 }
 
 pub data Unreadable { number: Int, reason: Text }
@@ -47,7 +49,7 @@ pub fn parse_numbers(text: Str) -> List<NumberRange>? {
 
 // Ignores case and marks, which the learner may not be able to type.
 fn mentions_any(header: Str, wanted: [Text]) -> Bool {
-  wanted.is_empty() or wanted.any(part => text_search.fold(header).contains(text_search.fold(part)))
+  wanted.any(part => text_search.fold(header).contains(text_search.fold(part)))
 }
 
 // Returns what's in the last pair of angle brackets, unless that's blank.
@@ -64,8 +66,8 @@ fn writer_of(sender: Str) -> Text? {
 
 fn Selection.includes(self, number: Int, mail: Mail) -> Bool {
   (@numbers.is_empty() or @numbers.any(range => range.first <= number <= range.last))
-    and mentions_any(mail.sender, @senders)
-    and mentions_any(mail.subject, @subjects)
+    and (@senders.is_empty() or mentions_any(mail.sender, @senders))
+    and (@subjects.is_empty() or mentions_any(mail.subject, @subjects))
 }
 
 spec fn Message.is_made_from(self, mail: Mail) -> Bool {
@@ -84,7 +86,8 @@ spec fn is_copy(a: Mail, b: Mail) -> Bool {
 }
 
 // A message that was supplied twice is kept once, so that it isn't counted twice as evidence.
-pub fn select(all_mail: [Mail], selection: Selection) -> Selected {
+// `trusted` has parts of senders, and selects nothing.
+pub fn select(all_mail: [Mail], selection: Selection, trusted: [Text] = []) -> Selected {
   // Each message is one that was asked for, under its own number.
   claim every message in result.messages {
     all_mail.get(message.number - 1) is some(mail)
@@ -130,6 +133,7 @@ pub fn select(all_mail: [Mail], selection: Selection) -> Selected {
           body,
           writer: writer_of(mail.sender),
           is_reply: mentions_any(mail.subject, [draft_subject]),
+          is_trusted: mentions_any(mail.sender, trusted),
         })
       }
       :unreadable(reason) => selected.unreadable.push(Unreadable { number, reason })

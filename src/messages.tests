@@ -3,9 +3,13 @@ import ./mail_reader { MailReader }
 
 fn mail(sender: Str, subject: Str) -> Mail { Mail { sender, date: none, subject, body: :text("") } }
 
-fn numbers(selection: Selection) -> List<Int> {
+fn selected(selection: Selection, trusted: [Text]) -> List<Message> {
   all_mail = [mail("Màmá", "Ilé"), mail("Bàbá", "Ilé"), mail("Màmá", "Oko"), mail("Màmá", "Ilé")]
-  select(all_mail, selection).messages.map(message => message.number)
+  select(all_mail, selection, trusted).messages
+}
+
+fn numbers(selection: Selection) -> List<Int> {
+  selected(selection, []).map(message => message.number)
 }
 
 fn ranges(text: Str) -> List<NumberRange> { parse_numbers(text) else panic("bad numbers") }
@@ -41,6 +45,33 @@ test "senders and subjects match without case or marks" {
 
 test "a message has to pass every kind of filter" {
   expect numbers(Selection { senders: ["mama"], subjects: ["ile"], numbers: ranges("2-4") }) == [4]
+}
+
+fn trusted_numbers(trusted: [Text]) -> List<Int> {
+  selected(Selection {}, trusted).filter(each => each.is_trusted).map(each => each.number)
+}
+
+test "nobody is trusted unless a text is in their sender" {
+  expect trusted_numbers([]).is_empty()
+  expect trusted_numbers([each("nobody", "Ilé")]).is_empty()
+  expect trusted_numbers(["nobody", "BABA"]) == [2]
+  expect trusted_numbers(["mama", "bàb"]) == [1, 2, 3]
+}
+
+test "a trusted sender is matched as a selected one is" {
+  text: Text = each("mama", "MÀMÁ", "Ma\u{300}", "ám", "a", "", " ", "mama baba")
+  expect trusted_numbers([text]) == numbers(Selection { senders: [text] })
+}
+
+test "trust leaves no message out, and brings none back" {
+  selection = each(
+    Selection {},
+    Selection { senders: ["baba"] },
+    Selection { subjects: ["oko"] },
+    Selection { numbers: ranges("2,4") },
+  )
+  expect selected(selection, [each("mama", "baba", "nobody")]).map(message => message.number)
+    == numbers(selection)
 }
 
 test "bad lists of numbers are refused" {
