@@ -38,8 +38,8 @@ test "only an unmarked sentence has answers" {
 }
 
 // Each word of the first sentence as it's settled, with the message that has the credit.
-fn settled(all_mail: [Mail]) -> Text {
-  mail = samples.received(all_mail)
+fn settled(all_mail: [Mail], trusted: [Text] = []) -> Text {
+  mail = samples.received(all_mail, trusted)
   Replies.of(mail)
     .settle(mail[0])
     .map(found => match found {
@@ -94,4 +94,21 @@ test "each word of a sentence is decided by itself, even if it's there twice" {
 test "a partly marked answer that passes for marked settles its bare words too" {
   expect settled([news("Tunde", "Mo lo si oja."), reply("Tunde", "Mo lọ sí oja.")])
     == "Mo:2 lọ:2 sí:2 oja:2"
+}
+
+test "a trusted answer settles its bare words, unless it has no tone at all" {
+  asked = news("Tunde", "Mo ti de.")
+  expect settled([asked, reply("Màmá", "Mo ti dé.")]) == "- - dé:2"
+  expect settled([asked, reply("Màmá", "Mo ti dé.")], trusted: ["mama"]) == "Mo:2 ti:2 dé:2"
+  expect settled([asked, reply("Màmá", each("Mo ti de.", "Mo ti dẹ."))], trusted: ["mama"])
+    == "- - -"
+}
+
+test "a trusted answer outranks neither another relative's nor the writer's own" {
+  asked = news("Tunde", "Mo ti ri oko.")
+  mama = reply("Màmá", "Mo ti rí oko.")
+  expect settled([asked, mama, reply("Bàbá", "Mo ti rí ọkọ̀.")], trusted: ["mama"])
+    == "Mo:2 ti:2 rí:2 -"
+  expect settled([asked, mama, reply("Tunde", "Mo ti rí ọkọ̀.")], trusted: ["mama"])
+    == "Mo:3 ti:3 rí:3 ọkọ̀:3"
 }

@@ -12,17 +12,21 @@ pub fn reply(sender: Str, body: Str) -> Mail {
 }
 
 // Each gets a subject of its own, so that none is left out as a copy.
-pub fn received(all_mail: [Mail]) -> List<Frozen<Sentence>> {
+pub fn received(all_mail: [Mail], trusted: [Text] = []) -> List<Frozen<Sentence>> {
   distinct = List.filled_by(all_mail.size, at => {
     Mail { ..all_mail[at], subject: "{all_mail[at].subject} {at}" }
   })
 
-  sentences.of_messages(messages.select(distinct, Selection {}).messages)
+  sentences.of_messages(messages.select(distinct, Selection {}, trusted).messages)
 }
 
 // Each body is one message.
 pub fn mail(bodies: [Str]) -> List<Frozen<Sentence>> {
   received(bodies.map(body => news("Màmá", body)))
+}
+
+pub fn trusted_mail(bodies: [Str]) -> List<Frozen<Sentence>> {
+  received(bodies.map(body => news("Màmá", body)), trusted: ["mama"])
 }
 
 // A few words, so that generated sentences often share their letters and their neighbors.

@@ -6,7 +6,10 @@ import ./forms { Form }
 import ./messages { Message }
 import ./splitting
 
-pub type Kind = marked | unmarked | not_yoruba
+// A `trusted_toneless` sentence is a trusted writer's, with no tone on any word. It counts as
+// marked, and so needs no marks, but a sentence with no tone never teaches a spelling or gives a
+// card.
+pub type Kind = marked | trusted_toneless | unmarked | not_yoruba
 
 // `start` is a byte offset in the sentence's text.
 pub data Word { start: Size, form: Frozen<Form> }
@@ -107,10 +110,15 @@ fn Census.is_yoruba(self) -> Bool { @yoruba * 2 > @words }
 // The first word may be a name too, so its tone isn't enough.
 fn Census.is_marked(self) -> Bool { @has_uncapitalized_tone and @marked * 2 >= @yoruba }
 
-// A sentence that's mostly in the middle tone has few marks, so the rest of its message may vouch
-// for it. It still needs a tone, since a writer in a hurry may type just the underdots.
-fn kind_of(sentence: Census, message: Census) -> Kind {
+fn kind_of(words: [Word], message: Census, is_trusted: Bool) -> Kind {
+  sentence = Census.of(words)
   if not sentence.is_yoruba() { return :not_yoruba }
+  if is_trusted {
+    return if words.any(word => word.form.has_tone) { :marked } else { :trusted_toneless }
+  }
+
+  // A sentence that's mostly in the middle tone has few marks, so the rest of its message may vouch
+  // for it. It still needs a tone, since a writer in a hurry may type just the underdots.
   if sentence.is_marked() or (message.is_marked() and sentence.has_tone) { return :marked }
   :unmarked
 }
@@ -149,7 +157,7 @@ pub fn Analyzer.sentences(edit self, message: Frozen<Message>) -> List<Frozen<Se
 
   var sentences = List<Frozen<Sentence>>()
   for (text, words) in take drafts {
-    kind = kind_of(Census.of(words), whole)
+    kind = kind_of(words, whole, message.is_trusted)
     sentences.push(Frozen.of(Sentence { message, text, words, kind }))
   }
 

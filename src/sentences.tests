@@ -65,3 +65,46 @@ test "a message is read the same way in any encoding" (lines: List<List<Sample>>
   other = each(unicode.nfc(retyped), retyped)
   expect spellings_by_sentence(other) == spellings_by_sentence(body)
 }
+
+fn trusted_kinds(body: Str) -> List<Kind> {
+  samples.trusted_mail([body]).map(sentence => sentence.kind)
+}
+
+test "a trusted sentence is marked by one tone, even on a name or a foreign word" {
+  sentence = each("Mo ti dé.", "Ó ti lọ.", "Ọkọ Bísí ti de.", "Mo lọ si café.")
+  expect kinds(sentence) == [:unmarked]
+  expect trusted_kinds(sentence) == [:marked]
+}
+
+test "a trusted sentence with no tone isn't unmarked, but teaches nothing" {
+  toneless = each("Mo ra ata.", "Mo ra ẹja.", "Hi Sam.", "Mo ra à*gbà*do.")
+  sentence =
+    samples.trusted_mail(["{each("", marked_opening)} {toneless}"]).last() else panic("no sentence")
+  expect sentence.kind is :trusted_toneless
+  expect not sentence.words.any(word => sentence.attests(word.form))
+}
+
+test "trust doesn't make a sentence Yoruba, or bring back a quote" {
+  expect trusted_kinds("See you soon. The word for car is ọkọ̀. 12.\n\n> Mo ti dé.")
+    == [:not_yoruba, :not_yoruba, :not_yoruba]
+}
+
+test "trusting a sender changes only their own unmarked sentences" (
+  letters: List<(Bool, List<Sample>, List<Sample>)>,
+) {
+  all_mail = letters.map(((is_mama, first, second)) => {
+    body = [first, second].map(line => line.map(word => word.written).join(" ")).join(". ")
+    samples.news(if is_mama { "Màmá" } else { "Tunde" }, body)
+  })
+
+  before = samples.received(all_mail)
+  after = samples.received(all_mail, trusted: ["mama"])
+  expect after.map(sentence => sentence.text) == before.map(sentence => sentence.text)
+  for at, sentence in after {
+    if sentence.message.sender == "Màmá" and before[at].kind is :unmarked {
+      expect sentence.kind is :marked | :trusted_toneless
+    } else {
+      expect sentence.kind == before[at].kind
+    }
+  }
+}
