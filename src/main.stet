@@ -21,6 +21,7 @@ data Options {
   senders: List<Text>,   // use only messages whose sender has TEXT in it
   subjects: List<Text>,  // use only messages whose subject has TEXT in it
   pick: List<Text>,      // use only these messages, such as 1,3-5
+  trusted: List<Text>,   // count Yoruba as marked if its sender has TEXT in it
   command: Command,
 }
 
@@ -59,6 +60,7 @@ Options is cli.Cli {
   senders as "--from TEXT",
   subjects as "--subject TEXT",
   pick as "--pick NUMBERS",
+  trusted as "--trust TEXT",
   command as "COMMAND"
 }
 
@@ -103,7 +105,7 @@ fn select_messages(options: Options) -> Selected {
     fail Refusal { reason: "there's no message {range.last}" }
   }
 
-  selected = messages.select(mail, selection)
+  selected = messages.select(mail, selection, options.trusted)
   if selected.messages.is_empty() and selected.unreadable.is_empty() {
     fail Refusal { reason: "no messages were selected" }
   }

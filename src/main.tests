@@ -493,3 +493,144 @@ test "the README's round trip settles a sentence, and letters moves on" with sce
     expect run_command("letters {mail} --count 1").stdout.ends_with("> A maa lo si oko ni ola.\n")
   })
 }
+
+test "list counts a trusted sender's short note as marked, and nobody else's" with scenarios {
+  with_tool(() => {
+    expect run_command("list --trust MAMA --trust nobody testdata/trust/counted.mbox") == prints("""
+      No.  Marked  Unmarked  Date  From                    Subject
+        1       1         0  -     Màmá <iya@example.org>  Home
+        2       0         1  -     baba@example.org        Gone
+        3       0         1  -     tunde@example.org       Hello
+      """)
+  })
+}
+
+test "a trusted sentence gives cards" with scenarios {
+  with_tool(() => {
+    expect run_command("cards --trust iya@ testdata/trust/question.mbox") == prints("""
+      Put the marks on each word in brackets.
+
+        1. [Se] o ti jeun?
+        2. Se o ti [jeun]?
+
+      Answers
+
+        1. Ṣé
+           Ṣé o ti jẹun?
+           message 1, from Màmá <iya@example.org>
+        2. jẹun
+           Ṣé o ti jẹun?
+           message 1, from Màmá <iya@example.org>
+      """)
+  })
+}
+
+test "a trusted sentence teaches its bare words, and isn't read as unmarked" with scenarios {
+  with_tool(() => {
+    expect run_command("read --trust mama testdata/trust/market.mbox") == prints("""
+      Mo ra ata. [message 2]
+        Mo
+          1. Mo  (seen 1 time)
+             Mo fẹ́ ra ata. [message 1]
+        ra
+          1. ra  (seen 1 time, 1 before ata)
+             Mo fẹ́ ra ata. [message 1]
+        ata
+          1. ata  (seen 1 time, 1 after ra)
+             Mo fẹ́ ra ata. [message 1]
+      """)
+  })
+}
+
+test "a trusted answer settles the whole sentence" with scenarios {
+  with_tool(() => {
+    expect run_command("read --trust mama testdata/trust/answer.mbox") == prints("""
+      Mo ti de. [message 1]
+        Settled by Màmá <iya@example.org>: Mo, ti, dé
+          Mo ti dé. [message 2]
+      """)
+  })
+}
+
+test "letters asks nothing of the senders that are trusted" with scenarios {
+  with_tool(() => {
+    expect run_command("letters --trust mama --trust baba testdata/trust/two-senders.mbox")
+      == prints("""
+        To: tunde@example.org
+        Subject: Tone marks
+
+        Please type each of these again, with all of its marks.
+
+        > Ó ti lọ.
+        """)
+  })
+}
+
+test "a trusted answer that another disagrees with leaves a question" with scenarios {
+  with_tool(() => {
+    expect run_command("questions --trust mama testdata/trust/disagreeing.mbox") == prints("""
+      1. Ask tunde@example.org about "oko"
+        Mo ti ri oko. [message 1]
+        Is it one of these, or another word?
+          1. oko  (seen 1 time, 1 after ri)
+             Mo ti rí oko. [message 2]
+          2. ọkọ̀  (seen 1 time, 1 after ri)
+             Mo ti rí ọkọ̀. [message 3]
+      """)
+  })
+}
+
+test "trust neither brings back a message nor leaves one out" with scenarios {
+  with_tool(() => {
+    expect run_command("lookup 'ata lo' --pick 2-3 --trust mama testdata/trust/picked.mbox")
+      == prints("""
+          ata: no spelling in the marked mail
+          lo
+            1. lọ  (seen 1 time)
+               Bàbá ti lọ. [message 2]
+            2. lò  (seen 1 time)
+               Mo lò ó. [message 3]
+        """)
+  })
+}
+
+test "--trust with no text is refused, as --from is" with scenarios {
+  with_tool(() => {
+    expect run_command("list testdata/trust/counted.mbox --trust")
+      == refuses("--trust needs a value after it: TEXT (see --help)")
+  })
+}
+
+test "every command has --trust in its help, and a text that matches nobody changes nothing"
+    with scenarios {
+  command = each("list", "read", "lookup de", "cards", "questions", "letters")
+  with_tool(() => {
+    expect run_command("{command} --help").stdout.contains("--trust TEXT")
+
+    ran = run_command("{command} testdata/trust/counted.mbox --trust nobody")
+    expect ran.exit_code == 0 and ran == run_command("{command} testdata/trust/counted.mbox")
+  })
+}
+
+test "a trusted sentence with no tone counts as marked, but gives no spelling or card"
+    with scenarios {
+  with_tool(() => {
+    mail = "testdata/trust/toneless.mbox --trust mama"
+    expect run_command("list {mail}") == prints("""
+      No.  Marked  Unmarked  Date  From                    Subject
+        1       0         1  -     tunde@example.org       Fish
+        2       2         0  -     Màmá <iya@example.org>  Re: Tone marks
+      """)
+    expect run_command("read {mail}") == prints("""
+      Mo ra eja. [message 1]
+        Mo: no spelling in the marked mail
+        ra: no spelling in the marked mail
+        eja: no spelling in the marked mail
+      """)
+    expect run_command("lookup ata {mail}") == prints("  ata: no spelling in the marked mail")
+    expect run_command("cards {mail}")
+      == prints("There are no marked sentences to make cards from.")
+    expect run_command("questions {mail} --from mama") == prints("There's nothing to ask.")
+    expect run_command("letters {mail}") == prints("There's nothing to ask.")
+  })
+}

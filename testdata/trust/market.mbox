@@ -1,0 +1,13 @@
+From family Sat Mar 14 09:00:00 2026
+From: Màmá <iya@example.org>
+Subject: Market
+Content-Type: text/plain; charset=utf-8
+
+Mo fẹ́ ra ata.
+
+From family Sat Mar 14 09:00:00 2026
+From: tunde@example.org
+Subject: Market
+Content-Type: text/plain; charset=utf-8
+
+Mo ra ata.
