@@ -1,5 +1,6 @@
 // Compares read, questions and letters with a slow model of the rules for answers and drafts. The
-// model takes a sentence's kind and a word's suggestions from the program, and works out the rest.
+// model takes a word's suggestions from the program, and a sentence's kind when nobody is trusted.
+// It works out the rest.
 import random
 import ./drafts
 import ./index { Index }
@@ -8,7 +9,7 @@ import ./questions
 import ./readings { Reading }
 import ./report
 import ./samples
-import ./sentences { Sentence }
+import ./sentences { Kind, Sentence }
 
 table Sender | header: Str       | writer: Str {
   tunde      | "Tunde <t@x.org>" | "tunde"
@@ -30,11 +31,14 @@ table Token | written: Str | letters: Str | tone: Str | has_dot: Bool {
   breathe   | "mí"         | "mi"         | "high"    | false
 }
 
+// `kind` is the sentence's when nobody is trusted.
 data Line {
   position: Int,
   message: Int,
   sender: Sender,
   is_reply: Bool,
+  is_trusted: Bool,
+  kind: Kind,
   tokens: List<Token>,
   sentence: Frozen<Sentence>,
 }
@@ -48,7 +52,7 @@ fn random_tokens(edit rng: random.Rng) -> List<Token> {
   })
 }
 
-fn random_lines(seed: u64) -> List<Line> {
+fn random_lines(seed: u64, trusted: [Sender]) -> List<Line> {
   var rng = random.new(seed), all_mail = List<Mail>()
   var written = List<(Int, Sender, Bool, List<Token>)>()
   for message in 1..=2 + rng.below(6) {
@@ -66,10 +70,13 @@ fn random_lines(seed: u64) -> List<Line> {
     )
   }
 
-  mail = samples.received(all_mail)
+  untrusted = samples.received(all_mail)
+  mail = samples.received(all_mail, trusted.map(sender => copy sender.header))
   List.filled_by(mail.size, position => {
     (message, sender, is_reply, tokens) = written[position]
-    Line { position, message, sender, is_reply, tokens, sentence: mail[position] }
+    is_trusted = trusted.has(sender)
+    kind = untrusted[position].kind
+    Line { position, message, sender, is_reply, is_trusted, kind, tokens, sentence: mail[position] }
   })
 }
 
@@ -79,10 +86,15 @@ fn Token.keeps(self, typed: Token) -> Bool {
     and (@has_dot or not typed.has_dot)
 }
 
+fn Line.needs_marks(self) -> Bool { @kind is :unmarked and not @is_trusted }
+
+// Every generated sentence is Yoruba. One with no tone teaches nothing, whoever wrote it.
+fn Line.teaches(self, at: Int) -> Bool {
+  @tokens[at].tone != "" or (not @needs_marks() and @tokens.any(token => token.tone != ""))
+}
+
 fn Line.answers(self, asked: Line) -> Bool {
-  if asked.sentence.kind is not :unmarked or not @is_reply or @message == asked.message {
-    return false
-  }
+  if not asked.needs_marks() or not @is_reply or @message == asked.message { return false }
 
   if @tokens.size != asked.tokens.size { return false }
   for at, token in @tokens {
@@ -96,9 +108,7 @@ fn Line.answers(self, asked: Line) -> Bool {
 fn Line.credit(self, at: Int, lines: [Line]) -> Int? {
   if @tokens[at].tone != "" { return none }
 
-  var counted = lines.filter(
-    line => line.answers(self) and (line.tokens[at].tone != "" or line.sentence.kind is :marked)
-  )
+  var counted = lines.filter(line => line.answers(self) and line.teaches(at))
   if @sender is not :nobody and counted.any(line => line.sender.writer == @sender.writer) {
     counted.retain(line => line.sender.writer == @sender.writer)
   }
@@ -109,7 +119,7 @@ fn Line.credit(self, at: Int, lines: [Line]) -> Int? {
 fn Line.open_words(self, lines: [Line], index: Index) -> List<Reading> {
   var open = List<Reading>()
   for at, reading in readings.of_phrase(index, @sentence.text) {
-    if @sentence.kind is :unmarked and @tokens[at].tone == "" and @credit(at, lines) is none {
+    if @needs_marks() and @tokens[at].tone == "" and @credit(at, lines) is none {
       open.push(reading)
     }
   }
@@ -189,9 +199,11 @@ fn model_letters(lines: [Line], index: Index, only: Int?, count: Int) -> Text {
 }
 
 test "read, questions and letters agree with the model" {
+  // Tunde's mail from his bare address is never trusted.
+  trusted: List<Sender> = each([], [:mama], [:tunde])
   var settled = 0, drafted = 0
   for seed in 0..400 {
-    lines = random_lines(u64(seed))
+    lines = random_lines(u64(seed), trusted)
     index = Index.of(lines.map(line => line.sentence))
 
     var read = List<u8>()

@@ -80,6 +80,7 @@ def check_cards(output, sent):
     assert rows
     for prompt, answer, sentence, source in rows:
         assert sentence in sent[int(re.match(r"message (\d+)", source)[1])]
+        assert re.search("[\u0300\u0301]", unicodedata.normalize("NFD", sentence)), f"{sentence} has no tone"
         assert re.sub(r"[][]", "", prompt) == bare(sentence)
         assert sentence[:-1].split()[prompt[: prompt.index("[")].count(" ")] == answer != bare(answer)
 
@@ -90,3 +91,12 @@ check_suggestions(run("lookup", "ba ko lo"), sent)
 check_suggestions(run("read"), sent)
 check_suggestions(run("questions"), sent)
 check_cards(run("cards", "--csv"), sent)
+
+# Once their writer is trusted, the messages with no marks need none, but still teach nothing.
+trust = ["--trust", "mama"]
+counts = [row.split()[1:3] for row in run("list", *trust).splitlines()[1:]]
+assert counts == [["10", "0"]] * MESSAGES
+check_suggestions(run("lookup", "ba ko lo", *trust), sent)
+assert run("read", *trust) == "There are no unmarked Yoruba sentences to read.\n"
+assert run("questions", *trust) == run("letters", *trust) == "There's nothing to ask.\n"
+check_cards(run("cards", "--csv", *trust), sent)
