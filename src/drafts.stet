@@ -44,6 +44,11 @@ pub fn to_send(index: Index, only: Int?, count: Int) -> List<Draft> {
     every sentence in draft.sentences { may_be_sent(sentence, draft.writer, index, only) }
   }
 
+  // A trusted message is never sent back to be typed again.
+  claim every draft in result {
+    every sentence in draft.sentences { not sentence.message.is_trusted }
+  }
+
   // Each draft goes to its own writer.
   claim every draft in result {
     any sentence in index.mail {

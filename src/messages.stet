@@ -95,6 +95,12 @@ pub fn select(all_mail: [Mail], selection: Selection, trusted: [Text] = []) -> S
       and message.is_made_from(mail)
   }
 
+  // Trust depends on the message's own sender alone, and nobody has it unasked.
+  claim every message in result.messages {
+    message.is_trusted == mentions_any(message.sender, trusted)
+      and not (message.is_trusted and trusted.is_empty())
+  }
+
   // None that was asked for is lost, unless it's reported or an exact copy is kept.
   claim every at, mail in all_mail {
     if selection.includes(at + 1, mail) {

@@ -42,6 +42,15 @@ pub type Sentence {
     any word in @words { word.form.has_tone }
   }
 
+  // Its words alone say whether it's Yoruba, whoever wrote it.
+  claim (@kind is not :not_yoruba) == Census.of(@words).is_yoruba()
+
+  // A trusted sentence never needs marks, and any tone is enough for it to teach.
+  claim if @message.is_trusted { @kind is not :unmarked }
+  claim if @kind is :trusted_toneless {
+    @message.is_trusted and every word in @words { not word.form.has_tone }
+  }
+
 // Whether the word shows how the family spells it.
 pub fn Sentence.attests(self, form: Form) -> Bool {
   // The index's claims call this, so they would still hold if it turned every word down.
