@@ -28,7 +28,8 @@ Building needs Python 3.11 or later and a C compiler. Keep the whole of out/ tog
 
 Give it any number of mbox files, Maildirs, single messages or folders of .eml files. Every command
 takes `--from TEXT`, `--subject TEXT` and `--pick 1,3-5` to select messages. Use them to leave out
-your own mail, since everything that's selected is trusted.
+your own mail, since spellings are learned from everything that's selected. Every command also takes
+`--trust TEXT`, for a writer who always types their marks.
 
 The `lookup` above prints this for `oko`:
 
@@ -75,6 +76,23 @@ Give the reply along with the rest of your mail, as in
 Anyone may answer, but the writer's own answer outranks the others. A word stays open while the
 answers that count disagree. Nothing is saved, so the reply has to be selected each time.
 
+## A writer who always types their marks
+A short note such as "Mo ti dé." has too few marks to pass for marked. If you know that Màmá always
+types hers, say so with `--trust`:
+
+    out/tonemarks read testdata/trust/answer.mbox --trust mama
+
+Her answer now settles the whole sentence, and not just its last word:
+
+    Mo ti de. [message 1]
+      Settled by Màmá <iya@example.org>: Mo, ti, dé
+        Mo ti dé. [message 2]
+
+A message is trusted if its sender has TEXT in it, ignoring case and marks, and you can repeat the
+option. Each Yoruba sentence in it counts as marked, so `read`, `questions` and `letters` don't ask for
+its marks. If it has a tone anywhere, it also teaches spellings and gives cards. A trusted answer has no
+more weight than any other. `--trust` selects nothing, and quoted text is still left out.
+
 ## Limits
 - **Some quotes are missed,** so your own attempt can come back as the family's spelling. That happens
   under a heading that isn't English ("De :", "Envoyé :"), under a bare "Sam wrote:" with no `>`, and
@@ -83,6 +101,10 @@ answers that count disagree. Nothing is saved, so the reply has to be selected e
   quote, such as "On Sunday Grandma wrote:", or her own "From: Màmá" and "To: Sam".
 - **A sentence with one tone may still be marked only in part.** In a marked letter, "Mo lo sí oja."
   counts as marked, so it teaches `oja` and raises no question.
+- **A trusted writer who marks only some words of a sentence is taken at their word.** Their "Mo lo sí
+  oja." teaches `lo` and `oja`, and raises no question. A tone on just a name is enough for that.
+- **A trusted sentence with no tone at all teaches nothing.** "Mo ra ẹja." counts as marked and isn't
+  asked about, but it gives no spelling and no card, and as an answer it settles no word.
 - **A reply with a changed subject settles nothing,** unless "tone marks" is still in it. It's read as
   ordinary mail, so it still teaches spellings.
 - **One respelled word spoils an answer.** If "dabo" comes back as "dàábọ̀", or a word is added or
@@ -105,6 +127,14 @@ same sender, day, subject and body is kept. None is used twice. Every sentence c
 that it names, and holds every word that was found in it. Matching a filter, removing quoted text and
 finding where sentences and words end are only tested. So it isn't proved that all of a relative's
 words are used, or that none of yours is taken for theirs.
+
+**Trust.** What's said above of selecting holds whoever is trusted. A message is trusted exactly if its
+own sender matches a `--trust` text, so none is without the option. Matching is only tested.
+- A sentence's words alone decide whether it's Yoruba.
+- A trusted sentence is never judged to be unmarked, quoted as a question's sentence or put in a draft.
+  If it's Yoruba and has a tone, it's a marked sentence, and all that's said of those below holds for it.
+- One with no tone teaches no spelling and gives no card. It isn't among the marked sentences below,
+  though `list` counts it with them.
 
 **Spellings.** A word's spelling is the letters and marks that Python separated it into. Only case,
 invisible characters, an apostrophe's shape and a repeated mark are dropped. A dot, line, cedilla,
@@ -163,6 +193,8 @@ these are only tested:
 - that direction marks in the mail or in a phrase change nothing
 - which words `lookup` looks up, the ranking and its counts, the order of cards and questions, which
   sentence is chosen for each, and asking about a word that has one spelling
+- that trusting one sender doesn't change which of another's sentences are marked, or which of two
+  copies of a message is kept, and that a `--trust` text that matches nobody changes nothing
 - which answer is credited, that a settled place isn't counted, and that an open word's ranking and
   question are as before
 - which sentences of a draft are doubtful or repeats, their order, and each draft's place and sender
