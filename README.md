@@ -121,62 +121,74 @@ more weight than any other. `--trust` selects nothing, and quoted text is still 
 The proofs start from the messages that Python has decoded, and stop before anything is printed. Each
 covers one step. That a command runs the right steps on the right values is only tested.
 
+The rules below share these gaps, since these jobs are only tested:
+- **Removing quoted text.** It isn't proved that all of a relative's words are used, or that none of
+  yours is taken for theirs.
+- **Finding where sentences and words end.** A sentence below is whatever the program took for one. If
+  it runs two together, as it does at "!😊", one with no tone can teach spellings, give cards and go
+  unasked. Numbers, addresses and garbled words don't count as words.
+- **Deciding which spellings fit a word that has some marks,** as `ọkọ̀` fits `ọko` and `òkò` doesn't.
+- **Reading senders and subjects:** whether they match a filter or a `--trust` text, who wrote a
+  message, and whether it's a reply.
+
 **Selecting.** Every message that's used passed the filters, and keeps its number, sender, date and
-subject. One that passed them is left out only if it's counted as unreadable, or if another with the
-same sender, day, subject and body is kept. None is used twice. Every sentence comes from the message
-that it names, and holds every word that was found in it. Matching a filter, removing quoted text and
-finding where sentences and words end are only tested. So it isn't proved that all of a relative's
-words are used, or that none of yours is taken for theirs.
+subject. One that passed them is left out only if it's counted as unreadable, or is a copy of one that's
+kept. A copy has exactly the same sender, day, subject and decoded body, and only one copy is used. Every
+sentence comes from the message that it names, and holds every word that was found in it.
 
-**Trust.** What's said above of selecting holds whoever is trusted. A message is trusted exactly if its
-own sender matches a `--trust` text, so none is without the option. Matching is only tested.
+**Trust.** A message is trusted exactly if its own sender matches a `--trust` text, so none is without
+the option. The rules for selecting hold whoever is trusted.
 - A sentence's words alone decide whether it's Yoruba.
-- A trusted sentence is never judged to be unmarked, quoted as a question's sentence or put in a draft.
-  If it's Yoruba and has a tone, it's a marked sentence, and all that's said of those below holds for it.
-- One with no tone teaches no spelling and gives no card. It isn't among the marked sentences below,
-  though `list` counts it with them.
+- A trusted sentence is never judged to be unmarked, asked about in a question or put in a draft.
+- If it's Yoruba and has a tone, it's a marked sentence like any other.
+- If it has no tone, it teaches no spelling and gives no card. `list` counts it as marked, but the rules
+  below don't.
 
-**Spellings.** A word's spelling is the letters and marks that Python separated it into. Only case,
-invisible characters, an apostrophe's shape and a repeated mark are dropped. A dot, line, cedilla,
-comma, ogonek or bar below, or several of them, becomes one dot, ahead of the letter's other marks.
-A word has a tone exactly if it has a grave, acute, circumflex, tilde, macron or caron. Two
-words are one spelling exactly if they then have the same letters, with the same marks on each. That
-last proof supposes that Python's marks are all accents from U+0300 to U+036F, and that none of its
-letters is. That Python gives the same answer for every encoding of a word is only tested.
+**Spellings.** Python separates each word into letters and marks.
+- A spelling keeps them all, apart from case, invisible characters, an apostrophe's shape and a repeated
+  mark. A dot, line, cedilla, comma, ogonek or bar below, or several of them, counts as one underdot.
+- A word has a tone exactly if a letter has a grave, acute, circumflex, tilde, macron or caron on it.
+- Two words are one spelling exactly if they have the same letters, with the same marks on each. This is
+  proved for words whose marks are ordinary accents (U+0300 to U+036F), each on a letter. That Python
+  separates every encoding of a word alike is only tested.
 
 **Suggestions.**
 - Every suggestion has the word's letters, comes with a sentence of the selected mail, and is written
   in it byte for byte.
-- The index learns every word that has a tone, and every Yoruba word of a marked sentence. It learns a
-  word with no tone from no other sentence, and a sentence with no tone is never judged to be marked.
-  So one with underdots alone teaches no spelling and gives no card.
-- A word with no marks is offered every spelling of its letters that the index learned, each once. A
-  word with some marks is offered just those that fit it. Deciding what fits is only tested.
+- A sentence teaches each of its words that has a tone. A marked sentence teaches all its Yoruba words
+  too. Nothing else is taught.
+- A sentence with no tone is never judged to be marked. So it teaches no spelling and gives no card,
+  even if it has underdots.
+- A word with no marks is offered every spelling of its letters that the mail teaches, each once. A
+  word with some marks is offered just those that fit it.
 
 **Cards.**
 - A card's answer is a word of its sentence. The word has marks of its own, and the sentence was judged
   to be marked. The prompt has the word's bare letters in brackets, and the rest of it is only tested.
-- No card asks for a word if a sentence with the same words shows another spelling in that place.
-- Every other marked Yoruba word of a marked sentence has a card for its spelling, and no spelling has two.
+- No card asks for a word if a sentence with the same words teaches another spelling in that place. So
+  "Mo ra ọkọ ní ọjà." stops the card for `ọkọ̀` in "Mo ra ọkọ̀ ní ọjà.", but "Mo ra ọkọ ni ọja.", which
+  has no tone, doesn't.
+- Apart from those, every Yoruba word with marks in a marked sentence has a card for its spelling, before
+  `--count` cuts the deck. No spelling has two.
 
-**Answers.** An answer is a sentence in another message, a reply, with the same words in the same order,
-each of which fits the unmarked one. Deciding what fits, which messages are replies and who wrote each
-is only tested.
+**Answers.** An answer to an unmarked sentence is a sentence in another message, a reply. It has the same
+words in the same order, and each fits the word that it answers. For each word, the answers that teach a
+spelling for it count. If any of those is the writer's own, only the writer's count.
 - A word is settled exactly if it has no tone, at least one answer counts for it, and all that count
-  give one spelling. Those that teach a spelling for it count, or only the writer's own if there are any.
+  give one spelling.
 - The settled spelling is that very word of an answer that counts. It never contradicts an answer in
   which the writer gave that word a tone.
 
-**Drafts.** A draft is addressed to a sender of its writer's, and has at least one sentence and no more
-than the count. Each is that writer's own and unmarked, neither has an answer nor is one, and is from
-the chosen message if there is one. That every sentence that belongs in a draft is there is only tested.
+**Drafts.** A draft goes to the sender of one of its writer's messages. It has at least one
+sentence, and no more than `--count`. Each is an unmarked sentence from that writer's mail, that neither
+has an answer nor is one. With `--message`, each is from that message. That no draft or sentence is
+missing is only tested.
 
-**Questions.** These are about each word without a tone in an unmarked sentence, even if it has
-underdots, unless it's settled there.
-- If several spellings fit it, or it's shaped like Yoruba and none does, there's a question about it.
-  It's also among the words that `read` finds in that sentence.
-- A question's word is in the sentence that it quotes, in a place that isn't settled. It's put down as
-  having no spelling, or several, exactly if it offers none, or several.
+**Questions.** A word is open if it has no tone, is in an unmarked sentence and isn't settled there.
+- If several spellings fit an open word, or it's shaped like Yoruba and none does, `read` finds it in
+  that sentence, and there's a question about it. The question may quote another sentence with that word.
+- A question's word is in the sentence that it quotes, in a place that isn't settled. The question
+  treats it as having no spelling exactly if it offers none, and several exactly if it offers several.
 
 ## What's checked as it's built or run
 - Each time that Python separates a word, its letters and marks are checked to add up to that word.
