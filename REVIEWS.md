@@ -76,3 +76,73 @@ Named there:
 - **`letters` stops asking** once "Mo ra eja." has come back as "Mo ra ẹja.", which settles nothing.
 - **A list in lower case with no stops is one sentence,** which each card repeats. A list of 3,000
   words, one to a line, gave 159 MB of cards.
+
+## 2027-01-07, second review, at 4d6c179
+The code hasn't changed since the review above, so I looked elsewhere: mail that changes while it's
+read, character sets, headers, MIME and HTML that's a little malformed, odd files in a folder, a draft's
+"To:" line, and the CSV. Nothing panicked on 5,000 random bodies or 5,000 randomly damaged messages.
+Nothing was slow either: I tried 1,000 files as arguments (1 s), and 30,000 messages with 310 MB of
+text, most of it quoted (25 s).
+
+As above, an input is the body of a UTF-8 message unless it says otherwise.
+
+### Bugs, worst first
+1. **Mail is lost with no warning if an mbox is rewritten while it's read,** as a mail program may do
+   when it saves. Make an mbox of 4,000 messages with different subjects, in which Mama's
+   `Bàbá ra ọkọ̀ tuntun.` alternates with Sam's `Bàbá ra òkò tuntun.` Start `lookup oko --from mama`. A
+   second later, rewrite the file in place, with `Status: RO` added to the first message's headers. Both
+   versions have all her mail, so it should say "seen 2,000 times", or report a problem. It said "seen
+   980 times", and exited with 0. With the first message deleted instead, `lookup oko` had `ọkọ̀` 1,003
+   times against 2,000 for `òkò`. The numbers vary with the timing. Replacing the file by a rename is fine.
+2. **It panics if a message leaves a Maildir while that's read.** Run `list` on a Maildir of 4,000
+   messages, and a second later delete the last one. It should list the rest, or refuse with one of
+   README.md's exit codes. It lists nothing, prints a Python traceback (`KeyError`) and a panic, and
+   exits with 101. Moving a message from new/ to cur/ is fine.
+3. **One stray byte turns a whole letter into spellings that nobody wrote.** Take
+   `Bàbá ti dé láti Ìbàdàn.` in UTF-8, labeled `charset=iso-8859-1`, which is read rightly. Add a footer
+   `© 2026` in Latin-1 (the byte A9). It should still be read, or be reported as it is when it's labeled
+   UTF-8. `cards` gives the answers `BÃ`, `dÃ` and `lÃ`, `lookup ba` offers `BÃ`, and both exit with 0.
+   That follows NOTES.md's line on character sets, but breaks rules 1 and 4. Text that arrives already
+   garbled in this way gives the same cards.
+4. **`--from` misses a writer whose name is in Latin-1, or is labeled so.** Give it three different
+   letters from `Màmá <iya@x.org>`, with the name in raw UTF-8, in raw Latin-1 (`M\xe0m\xe1`, in a message
+   that's labeled Latin-1), and as `=?iso-8859-1?q?M=C3=A0m=C3=A1?=`. `list --from mama` should show all
+   three, since a body is read rightly in each of these encodings. It shows only the first, with no
+   warning. Without the filter, the others are from `M�m�` and `MÃ mÃ¡`.
+5. **Some readable letters are taken for empty ones.** Each of these has
+   `Bàbá ra ọkọ̀ tuntun ní Ìbàdàn.` in place of `…` or as its body, and should give four cards or be
+   reported. `list` shows no Yoruba, and exits with 0.
+   - `<p><span style="text-decoration:line-through">òkò</p><p>…</p>`, or
+     `<div><blockquote>hi</div><p>…</p>`. In HTML, the outer end tag closes the inner element too.
+   - `Content-Type: text/plain (Plain text); charset=utf-8`. MIME allows the comment.
+   - A multipart/alternative that has the letter in HTML, and only U+FEFF in its plain part.
+6. **Unicode's line and paragraph separators don't end a line.** Put U+2028 or U+2029, as pasted text may
+   have, between `Ẹ kú àárọ̀ o, ọmọ mi ọ̀wọ́n` and `Mo ra oko.` The second sentence has no tone, so it
+   should teach nothing, as with an ordinary line end, and be asked about (rules 7 and 5). `lookup oko`
+   offers `oko`, and `questions` says "There's nothing to ask." A `>` quote after U+2029 is taught too.
+7. **Part of a garbled word becomes a card's answer.** In `Ó rí ọkọ̀ &agrave;wọn ọ̀rẹ́.`, the fourth word
+   should be skipped, as `&#224;wọn` is. `cards` gives the answer `wọn`, and `lookup won` offers it,
+   though the writer's word was `àwọn`. HTML with `&amp;agrave;` does the same.
+8. **A draft's "To:" line can name two recipients.** Send `Mo ra oko.` from
+   `=?utf-8?q?Ad=C3=A9=2C_B=C3=ADs=C3=AD?= <b@x.org>`. `letters` should print
+   `To: "Adé, Bísí" <b@x.org>`. It leaves out the quotes, so Python's address parser, for one, reads that
+   as `Adé` and `Bísí <b@x.org>`.
+
+### For the owner to decide
+I saw each of these too. They may be deliberate, but they could hurt a learner, and none gives a warning.
+- **A word can be settled against its writer's own underdots.** Mama writes "Mo ri oko naa.", and answers
+  "Mo ri ọkọ naa." Someone else answers "Mo rí òkò náà." `read` settles the word as `òkò`, which her
+  answer rules out, and `letters` has nothing to ask.
+- **Short answers in lower case are lost.** "mo rí ọkọ̀ náà" and "mú owó wá", each on its own line with no
+  stop, are read as one sentence, so neither settles anything.
+- **An answer is dropped if the quote was trimmed.** That happens under "On Sat, 14 Mar 2026, Sam <s@x>
+  wrote:" if the quoted lines were deleted, or have "[...]" above them.
+- **A mailing list makes everyone one writer.** Mail from `'Mama' via Family <fam@g.org>` and
+  `'Tunde' via Family <fam@g.org>` gives one draft, under Mama's name, with Tunde's sentence in it.
+- **A name in capitals can make a sentence marked.** "Ki BÍSÍ ati TÚNDÉ." teaches `Ki` and `ati`, and isn't
+  asked about, while "Ki Bísí ati Túndé." is unmarked.
+- **English is taught as Yoruba.** "We ate àmàlà." is a marked sentence, and teaches `We` and `ate`.
+- **An underline that stands for an underdot is lost.** `<p>Bàbá ra <u>o</u>k<u>ò</u> tuntun.</p>` gives a
+  card with the answer `okò`.
+- **An invitation can split a message.** In an mbox that doesn't escape it, "From the Ade family" above
+  "Date: Saturday 21 March" begins a message with no sender, so `--from` drops the rest of the letter.
