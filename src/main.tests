@@ -634,3 +634,40 @@ test "a trusted sentence with no tone counts as marked, but gives no spelling or
     expect run_command("letters {mail}") == prints("There's nothing to ask.")
   })
 }
+
+test "a trusted sentence with no tone is counted as unmarked, and asked about" with scenarios {
+  with_tool(() => {
+    mail = "testdata/trust/mixed.mbox --trust mama"
+    expect run_command("list {mail}") == prints("""
+      No.  Marked  Unmarked  Date  From                    Subject
+        1       1         2  -     Màmá <iya@example.org>  News
+      """)
+    expect run_command("questions {mail}").stdout
+      .contains("about \"oko\"\n  Baba ti ra oko tuntun. [message 1]\n")
+    expect run_command("letters {mail}") == prints("""
+      To: Màmá <iya@example.org>
+      Subject: Tone marks
+
+      Please type each of these again, with all of its marks.
+
+      > Baba ti ra oko tuntun.
+      > Mo ra ẹja.
+      """)
+  })
+}
+
+test "a trusted sentence with no tone is read, and a reply settles it" with scenarios {
+  with_tool(() => {
+    expect run_command("read --trust mama testdata/trust/own-answer.mbox") == prints("""
+      Mo ri oko naa. [message 1]
+        Settled by Màmá <iya@example.org>: Mo, rí, ọkọ̀, náà
+          Mo rí ọkọ̀ náà. [message 2]
+
+      Ra oko. [message 1]
+        Ra: no spelling in the marked mail
+        oko
+          1. ọkọ̀  (seen 1 time)
+             Mo rí ọkọ̀ náà. [message 2]
+      """)
+  })
+}
