@@ -86,12 +86,12 @@ fn Token.keeps(self, typed: Token) -> Bool {
     and (@has_dot or not typed.has_dot)
 }
 
-fn Line.needs_marks(self) -> Bool { @kind is :unmarked and not @is_trusted }
-
-// Every generated sentence is Yoruba. One with no tone teaches nothing, whoever wrote it.
-fn Line.teaches(self, at: Int) -> Bool {
-  @tokens[at].tone != "" or (not @needs_marks() and @tokens.any(token => token.tone != ""))
+// Every generated sentence is Yoruba. One with no tone is unmarked, whoever wrote it.
+fn Line.needs_marks(self) -> Bool {
+  @tokens.all(token => token.tone == "") or (@kind is :unmarked and not @is_trusted)
 }
+
+fn Line.teaches(self, at: Int) -> Bool { @tokens[at].tone != "" or not @needs_marks() }
 
 fn Line.answers(self, asked: Line) -> Bool {
   if not asked.needs_marks() or not @is_reply or @message == asked.message { return false }

@@ -42,6 +42,9 @@ pub type Sentence {
     any word in @words { word.form.has_tone }
   }
 
+  // Nor is it hidden from the learner, whoever is trusted.
+  claim if every word in @words { not word.form.has_tone } { @kind is :unmarked | :not_yoruba }
+
   // Its words alone say whether it's Yoruba, whoever wrote it.
   claim (@kind is not :not_yoruba) == Census.of(@words).is_yoruba()
 
