@@ -1,7 +1,7 @@
 # Notes
 
 ## Open questions
-- Should a trusted sentence with no tone at all, such as "Mo ra ẹja.", teach spellings and give cards? The ticket for `--trust` says that each Yoruba sentence in a trusted message does, but it doesn't name rule 7, which forbids that. For now rule 7 wins, so such a sentence teaches nothing, gives no card and, as an answer, settles nothing. Otherwise it counts as marked: `list` counts it so, and nobody is asked about it.
+None.
 
 ## Rules that must always hold
 1. Every spelling that I'm offered was written in the mail that I selected, and I'm shown its sentence.
@@ -15,6 +15,7 @@
 9. Every word that isn't settled is read and asked about just as if no message were a reply.
 10. Trusting a sender never changes whether a sentence in an untrusted message counts as marked.
 11. Without `--trust`, no message is trusted, and every command answers as if there were no such option.
+12. A Yoruba sentence with no tone is unmarked, whoever is trusted.
 
 ## Other rules
 Mail
@@ -41,7 +42,7 @@ Words and sentences
 - A sentence is Yoruba if more than half of its words have Yoruba syllables, not counting some common English ones.
 - It's marked if at least half of those words have a mark, and one that isn't capitalized has a tone. In a message that passes that test as a whole, one tone on any of those words is enough, but an underdot isn't. So "Mo ra ẹja." is unmarked, and is asked about.
 - Both tests skip capitalized words after the first, since people mark names even in unmarked mail.
-- In a trusted message, every Yoruba sentence counts as marked. For rule 7, a tone on any of its words is enough, even on a name or a foreign word, but not on one that's skipped.
+- In a trusted message, a tone on any of a Yoruba sentence's words is enough to make it marked, even on a name or a foreign word, but not on one that's skipped.
 - A word with a tone is a spelling wherever it appears, as in "The word for car is ọkọ̀", "Not òkò but ọkọ̀" or the French "à demain".
 - Any other word is one only in a marked sentence that has a tone, where it's taken to be in the middle tone. If it has no marks at all, it's suggested but is never a card's answer.
 

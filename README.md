@@ -89,9 +89,9 @@ Her answer now settles the whole sentence, and not just its last word:
         Mo ti dé. [message 2]
 
 A message is trusted if its sender has TEXT in it, ignoring case and marks, and you can repeat the
-option. Each Yoruba sentence in it counts as marked, so `read`, `questions` and `letters` don't ask for
-its marks. If it has a tone anywhere, it also teaches spellings and gives cards. A trusted answer has no
-more weight than any other. `--trust` selects nothing, and quoted text is still left out.
+option. Each Yoruba sentence in it that has a tone anywhere counts as marked, so it teaches spellings and
+gives cards, and nobody is asked for its marks. One with no tone is unmarked, like anyone's. A trusted
+answer has no more weight than any other. `--trust` selects nothing, and quoted text is still left out.
 
 ## Limits
 - **Some quotes are missed,** so your own attempt can come back as the family's spelling. That happens
@@ -103,8 +103,8 @@ more weight than any other. `--trust` selects nothing, and quoted text is still 
   counts as marked, so it teaches `oja` and raises no question.
 - **A trusted writer who marks only some words of a sentence is taken at their word.** Their "Mo lo sí
   oja." teaches `lo` and `oja`, and raises no question. A tone on just a name is enough for that.
-- **A trusted sentence with no tone at all teaches nothing.** "Mo ra ẹja." counts as marked and isn't
-  asked about, but it gives no spelling and no card, and as an answer it settles no word.
+- **A sentence that's all in the middle tone teaches nothing,** even from a trusted writer. "Mo ra ẹja."
+  is unmarked, so it gives no spelling and no card, and as an answer it settles no word.
 - **A reply with a changed subject settles nothing,** unless "tone marks" is still in it. It's read as
   ordinary mail, so it still teaches spellings.
 - **One respelled word spoils an answer.** If "dabo" comes back as "dàábọ̀", or a word is added or
@@ -139,10 +139,10 @@ sentence comes from the message that it names, and holds every word that was fou
 **Trust.** A message is trusted exactly if its own sender matches a `--trust` text, so none is without
 the option. The rules for selecting hold whoever is trusted.
 - A sentence's words alone decide whether it's Yoruba.
-- A trusted sentence is never judged to be unmarked, asked about in a question or put in a draft.
-- If it's Yoruba and has a tone, it's a marked sentence like any other.
-- If it has no tone, it teaches no spelling and gives no card. `list` counts it as marked, but the rules
-  below don't.
+- A trusted Yoruba sentence that has a tone is marked. It's never asked about in a question or put in a
+  draft.
+- A Yoruba sentence with no tone is unmarked, whoever is trusted, so the rules below for unmarked
+  sentences cover it.
 
 **Spellings.** Python separates each word into letters and marks.
 - A spelling keeps them all, apart from case, invisible characters, an apostrophe's shape and a repeated

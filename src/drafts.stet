@@ -44,9 +44,9 @@ pub fn to_send(index: Index, only: Int?, count: Int) -> List<Draft> {
     every sentence in draft.sentences { may_be_sent(sentence, draft.writer, index, only) }
   }
 
-  // A trusted message is never sent back to be typed again.
+  // A trusted sentence that has a tone is never sent back to be typed again.
   claim every draft in result {
-    every sentence in draft.sentences { not sentence.message.is_trusted }
+    every sentence in draft.sentences { not sentence.is_taken_on_trust() }
   }
 
   // Each draft goes to its own writer.

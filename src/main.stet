@@ -21,7 +21,7 @@ data Options {
   senders: List<Text>,   // use only messages whose sender has TEXT in it
   subjects: List<Text>,  // use only messages whose subject has TEXT in it
   pick: List<Text>,      // use only these messages, such as 1,3-5
-  trusted: List<Text>,   // count Yoruba as marked if its sender has TEXT in it
+  trusted: List<Text>,   // count Yoruba with any tone as marked if its sender has TEXT in it
   command: Command,
 }
 

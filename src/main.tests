@@ -552,7 +552,7 @@ test "a trusted answer settles the whole sentence" with scenarios {
   })
 }
 
-test "letters asks nothing of the senders that are trusted" with scenarios {
+test "letters leaves out the sentences that trusted senders gave a tone" with scenarios {
   with_tool(() => {
     expect run_command("letters --trust mama --trust baba testdata/trust/two-senders.mbox")
       == prints("""
@@ -612,26 +612,44 @@ test "every command has --trust in its help, and a text that matches nobody chan
   })
 }
 
-test "a trusted sentence with no tone counts as marked, but gives no spelling or card"
+test "a trusted sentence with no tone gives no spelling or card, and settles nothing"
     with scenarios {
   with_tool(() => {
     mail = "testdata/trust/toneless.mbox --trust mama"
     expect run_command("list {mail}") == prints("""
       No.  Marked  Unmarked  Date  From                    Subject
         1       0         1  -     tunde@example.org       Fish
-        2       2         0  -     Màmá <iya@example.org>  Re: Tone marks
+        2       0         2  -     Màmá <iya@example.org>  Re: Tone marks
       """)
     expect run_command("read {mail}") == prints("""
       Mo ra eja. [message 1]
         Mo: no spelling in the marked mail
         ra: no spelling in the marked mail
         eja: no spelling in the marked mail
+
+      Mo ra ẹja. [message 2]
+        Mo: no spelling in the marked mail
+        ra: no spelling in the marked mail
+        ẹja: no spelling in the marked mail
+
+      Mo ra ata. [message 2]
+        Mo: no spelling in the marked mail
+        ra: no spelling in the marked mail
+        ata: no spelling in the marked mail
       """)
     expect run_command("lookup ata {mail}") == prints("  ata: no spelling in the marked mail")
     expect run_command("cards {mail}")
       == prints("There are no marked sentences to make cards from.")
-    expect run_command("questions {mail} --from mama") == prints("There's nothing to ask.")
-    expect run_command("letters {mail}") == prints("There's nothing to ask.")
+    expect run_command("questions {mail} --from mama")
+      == run_command("questions testdata/trust/toneless.mbox --from mama")
+    expect run_command("letters {mail}") == prints("""
+      To: Màmá <iya@example.org>
+      Subject: Tone marks
+
+      Please type each of these again, with all of its marks.
+
+      > Mo ra ata.
+      """)
   })
 }
 

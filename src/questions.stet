@@ -40,7 +40,7 @@ spec fn needs_asking(index: Index, sentence: Sentence, at: Int, word: Word) -> B
 
 spec fn Question.is_true_to(self, index: Index) -> Bool {
   index.mail.has(@sentence)
-    and not @sentence.message.is_trusted
+    and not @sentence.is_taken_on_trust()
     and (any at, word in @sentence.words {
       word.form == @reading.form and not is_settled(index.mail, @sentence, at)
     })

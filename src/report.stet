@@ -23,7 +23,7 @@ pub fn listing(messages: [Message]) -> Text {
     found = analyzer.sentences(Frozen.of(message))
     rows.push([
       "{message.number}",
-      "{found.count(sentence => sentence.kind is :marked | :trusted_toneless)}",
+      "{found.count(sentence => sentence.kind is :marked)}",
       "{found.count(sentence => sentence.kind is :unmarked)}",
       message.date else "-",
       message.sender,

@@ -6,10 +6,7 @@ import ./forms { Form }
 import ./messages { Message }
 import ./splitting
 
-// A `trusted_toneless` sentence is a trusted writer's, with no tone on any word. It counts as
-// marked, and so needs no marks, but a sentence with no tone never teaches a spelling or gives a
-// card.
-pub type Kind = marked | trusted_toneless | unmarked | not_yoruba
+pub type Kind = marked | unmarked | not_yoruba
 
 // `start` is a byte offset in the sentence's text.
 pub data Word { start: Size, form: Frozen<Form> }
@@ -48,11 +45,12 @@ pub type Sentence {
   // Its words alone say whether it's Yoruba, whoever wrote it.
   claim (@kind is not :not_yoruba) == Census.of(@words).is_yoruba()
 
-  // A trusted sentence never needs marks, and any tone is enough for it to teach.
-  claim if @message.is_trusted { @kind is not :unmarked }
-  claim if @kind is :trusted_toneless {
-    @message.is_trusted and every word in @words { not word.form.has_tone }
-  }
+  // In a trusted message, any tone is enough.
+  claim if @is_taken_on_trust() { @kind is not :unmarked }
+
+pub spec fn Sentence.is_taken_on_trust(self) -> Bool {
+  @message.is_trusted and any word in @words { word.form.has_tone }
+}
 
 // Whether the word shows how the family spells it.
 pub fn Sentence.attests(self, form: Form) -> Bool {
@@ -125,9 +123,7 @@ fn Census.is_marked(self) -> Bool { @has_uncapitalized_tone and @marked * 2 >= @
 fn kind_of(words: [Word], message: Census, is_trusted: Bool) -> Kind {
   sentence = Census.of(words)
   if not sentence.is_yoruba() { return :not_yoruba }
-  if is_trusted {
-    return if words.any(word => word.form.has_tone) { :marked } else { :trusted_toneless }
-  }
+  if is_trusted and words.any(word => word.form.has_tone) { return :marked }
 
   // A sentence that's mostly in the middle tone has few marks, so the rest of its message may vouch
   // for it. It still needs a tone, since a writer in a hurry may type just the underdots.

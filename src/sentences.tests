@@ -76,11 +76,11 @@ test "a trusted sentence is marked by one tone, even on a name or a foreign word
   expect trusted_kinds(sentence) == [:marked]
 }
 
-test "a trusted sentence with no tone isn't unmarked, but teaches nothing" {
+test "a trusted sentence with no tone is unmarked, and teaches nothing" {
   toneless = each("Mo ra ata.", "Mo ra ẹja.", "Hi Sam.", "Mo ra à*gbà*do.")
   sentence =
     samples.trusted_mail(["{each("", marked_opening)} {toneless}"]).last() else panic("no sentence")
-  expect sentence.kind is :trusted_toneless
+  expect sentence.kind is :unmarked
   expect not sentence.words.any(word => sentence.attests(word.form))
 }
 
@@ -89,7 +89,7 @@ test "trust doesn't make a sentence Yoruba, or bring back a quote" {
     == [:not_yoruba, :not_yoruba, :not_yoruba]
 }
 
-test "trusting a sender changes only their own unmarked sentences" (
+test "trusting a sender changes only their own unmarked sentences that have a tone" (
   letters: List<(Bool, List<Sample>, List<Sample>)>,
 ) {
   all_mail = letters.map(((is_mama, first, second)) => {
@@ -101,8 +101,9 @@ test "trusting a sender changes only their own unmarked sentences" (
   after = samples.received(all_mail, trusted: ["mama"])
   expect after.map(sentence => sentence.text) == before.map(sentence => sentence.text)
   for at, sentence in after {
-    if sentence.message.sender == "Màmá" and before[at].kind is :unmarked {
-      expect sentence.kind is :marked | :trusted_toneless
+    has_tone = sentence.words.any(word => word.form.has_tone)
+    if sentence.message.sender == "Màmá" and before[at].kind is :unmarked and has_tone {
+      expect sentence.kind is :marked
     } else {
       expect sentence.kind == before[at].kind
     }

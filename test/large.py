@@ -30,8 +30,12 @@ def bare(text):
     return "".join(char for char in unicodedata.normalize("NFD", text) if not unicodedata.combining(char))
 
 
+def has_tone(text):
+    return re.search("[\u0300\u0301]", unicodedata.normalize("NFD", text))
+
+
 def write_mail(path):
-    """Returns the set of sentences in each message."""
+    """Returns the sentences in each message."""
     vocabulary = [made_up_word() for _ in range(5000)]
     box, sent = mailbox.mbox(path), {}
     for number in range(1, MESSAGES + 1):
@@ -50,7 +54,7 @@ def write_mail(path):
             cte=rng.choice(["8bit", "base64", "quoted-printable"]),
         )
         box.add(message)
-        sent[number] = set(sentences)
+        sent[number] = sentences
     box.close()
     return sent
 
@@ -80,7 +84,7 @@ def check_cards(output, sent):
     assert rows
     for prompt, answer, sentence, source in rows:
         assert sentence in sent[int(re.match(r"message (\d+)", source)[1])]
-        assert re.search("[\u0300\u0301]", unicodedata.normalize("NFD", sentence)), f"{sentence} has no tone"
+        assert has_tone(sentence), f"{sentence} has no tone"
         assert re.sub(r"[][]", "", prompt) == bare(sentence)
         assert sentence[:-1].split()[prompt[: prompt.index("[")].count(" ")] == answer != bare(answer)
 
@@ -92,11 +96,18 @@ check_suggestions(run("read"), sent)
 check_suggestions(run("questions"), sent)
 check_cards(run("cards", "--csv"), sent)
 
-# Once their writer is trusted, the messages with no marks need none, but still teach nothing.
+# Once their writer is trusted, just the sentences with no tone are unmarked.
 trust = ["--trust", "mama"]
+toneless = {number: [each for each in sent[number] if not has_tone(each)] for number in sent}
 counts = [row.split()[1:3] for row in run("list", *trust).splitlines()[1:]]
-assert counts == [["10", "0"]] * MESSAGES
+assert counts == [[str(10 - len(each)), str(len(each))] for each in toneless.values()]
 check_suggestions(run("lookup", "ba ko lo", *trust), sent)
-assert run("read", *trust) == "There are no unmarked Yoruba sentences to read.\n"
-assert run("questions", *trust) == run("letters", *trust) == "There's nothing to ask.\n"
+readings, questions = run("read", *trust), run("questions", *trust)
+check_suggestions(readings, sent)
+check_suggestions(questions, sent)
+unmarked = {f"{each} [message {number}]" for number in sent for each in toneless[number]}
+assert set(re.findall(r"^\S.*", readings, re.MULTILINE)) == unmarked
+assert set(re.findall(r"^  (\S.*\])$", questions, re.MULTILINE)) <= unmarked
+drafted = re.findall(r"^> (.*)", run("letters", *trust), re.MULTILINE)
+assert len(drafted) == 10 and not any(map(has_tone, drafted))
 check_cards(run("cards", "--csv", *trust), sent)
