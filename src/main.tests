@@ -689,3 +689,51 @@ test "a trusted sentence with no tone is read, and a reply settles it" with scen
       """)
   })
 }
+
+test "a sentence ends with signs or no space after its stop, but not at a title or a comma"
+    with scenarios {
+  with_tool(() => {
+    expect run_command("list testdata/stops/kinds.mbox") == prints("""
+      No.  Marked  Unmarked  Date  From                    Subject
+        1       1         1  -     Màmá <iya@example.org>  Bold
+        2       1         1  -     Màmá <iya@example.org>  Stop
+        3       1         1  -     Màmá <iya@example.org>  Dots
+        4       1         1  -     Màmá <iya@example.org>  Emoji
+        5       0         1  -     Màmá <iya@example.org>  Title
+        6       0         1  -     Màmá <iya@example.org>  Address
+        7       0         1  -     Màmá <iya@example.org>  Comma
+      """)
+    expect run_command("lookup oko testdata/stops/kinds.mbox")
+      == prints("  oko: no spelling in the marked mail")
+  })
+}
+
+test "a sentence after an emoji is asked about" with scenarios {
+  with_tool(() => {
+    expect run_command("letters --trust mama testdata/stops/after-english.mbox") == prints("""
+      To: Màmá <iya@example.org>
+      Subject: Tone marks
+
+      Please type each of these again, with all of its marks.
+
+      > Mu owo wa.
+
+      To: tunde@example.org
+      Subject: Tone marks
+
+      Please type each of these again, with all of its marks.
+
+      > Mo ra oko ni oja.
+      """)
+  })
+}
+
+test "an answer that ends in an emoji settles its sentence" with scenarios {
+  with_tool(() => {
+    expect run_command("read testdata/stops/answer.mbox") == prints("""
+      Mo ri oko naa. [message 1]
+        Settled by tunde@example.org: Mo, rí, ọkọ̀, náà
+          Mo rí ọkọ̀ náà.🙏 [message 2]
+      """)
+  })
+}
