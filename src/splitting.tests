@@ -98,3 +98,97 @@ test "no invisible character is a word" {
     if unicode.is_default_ignorable(char) { expect word_texts("ra {char} ni") == ["ra", "ni"] }
   }
 }
+
+// The pieces of a sentence. None of the insides ends one.
+table Opening | text: Str {
+  bare        | "Mo"
+  marked      | "Ọkọ̀"
+  decomposed  | "O\u{301}"
+  title       | "Dr. Ade"
+  close_title | "Mrs.Ade"
+}
+
+table Inside    | text: Str {
+  nothing       | ""
+  comma         | "(ó dùn!), "
+  emoji_comma   | "dùn!😊,Mo "
+  lower_case    | "dé.mo "
+  initials      | "U.K "
+  number        | "2.30 3.Mo "
+  bracket       | "(dé).Mo "
+  titles        | "(Prof.Ade) *Dr.* Ms.\u{200b} Mr.😊Ade "
+  mail_address  | "ade.Ojo@example.org "
+  web_addresses | "WWW.oko.Ng https://oko.ng/a!B https://oko.ng/.../ "
+  lost_letters  | "de?Mo d??Mo de?\u{200b}Mo ọk?\u{300} "
+}
+
+table Closing | text: Str {
+  bare        | "oko"
+  marked      | "ọ̀wọ́n"
+  composed    | "dé"
+  decomposed  | "o\u{329}ko\u{329}\u{300}"
+  like_title  | "AdeDr"
+}
+
+table Stop | text: Str {
+  period   | "."
+  bang     | "!"
+  question | "?"
+  ellipsis | "…"
+  dots     | "..."
+  both     | "!?"
+}
+
+table Signs | text: Str {
+  nothing   | ""
+  emoji     | "😊"
+  sequences | "🙏🏾❤\u{fe0f}👩\u{200d}👧🇳🇬"
+  keycap    | "1\u{fe0f}\u{20e3}"
+  invisible | "\u{200b}\u{feff}"
+  bold      | "*"
+  quote     | "”)"
+  smiley    | ":-)"
+}
+
+type Letter = List<(Opening, Inside, Closing, Stop, Signs, Bool)> where it.size <= 6
+
+test "a letter comes apart into the sentences that it was made of" (letter: Letter) {
+  var body = "", written = List<Text>()
+  for (opening, inside, closing, stop, signs, has_space) in letter {
+    sentence = "{opening.text} {inside.text}{closing.text}{stop.text}{signs.text}"
+    looks_like_lost_letter = stop is :question and signs is :nothing | :invisible
+    body.add(if has_space or looks_like_lost_letter { "{sentence} " } else { sentence })
+    written.push(sentence)
+  }
+
+  expect sentences(body) == written
+}
+
+test "every emoji, invisible character and sign but a comma stays with the stop before it" {
+  property = each("Emoji", "Default_Ignorable_Code_Point", "P", "S")
+  ranges = unicode.property_ranges(property) else panic("no such property")
+  for range in ranges.chunks(2) {
+    for code in range[0]..=range[1] {
+      sign = Char.of(u32(code)) else panic("not a character")
+
+      // An "@" makes an address, and U+FFFD is a lost letter.
+      if sign is ',' | '0'..='9' | '@' | '\u{fffd}' { continue }
+      expect sentences("Ó dé!{sign} ó lọ.{sign}Ó wá") == ["Ó dé!{sign}", "ó lọ.{sign}", "Ó wá"]
+    }
+  }
+}
+
+test "a sentence's last word is still a word, whatever follows its stop" {
+  expect word_texts("Ó dé{each(Stop.all).text}{each(Signs.all).text}") == ["Ó", "dé"]
+}
+
+test "a stop after an address, a number or a capital ends a sentence only before a space" {
+  first = "Wo {each("ade@oko.ng", "<www.oko.ng>", "30", "OKO")}{each(".", "!😊")}"
+  expect sentences("{first} Mo dé") == [first, "Mo dé"]
+  expect sentences("{first}Mo dé") == ["{first}Mo dé"]
+}
+
+test "a title ends a sentence at the end of a quotation, or with another stop" {
+  first = each("“Mo rí Dr.”", "Mo rí Dr...", "Mo rí Dr.!😊", "Mo rí Dr!")
+  expect sentences("{first} Ó lọ") == [first, "Ó lọ"]
+}
