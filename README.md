@@ -99,6 +99,13 @@ answer has no more weight than any other. `--trust` selects nothing, and quoted 
   where your words are struck out in a message's HTML but not in its plain text.
 - **A relative's words are dropped,** with no warning, after a line that looks like the start of a
   quote, such as "On Sunday Grandma wrote:", or her own "From: Màmá" and "To: Sam".
+- **Some sentences still run together,** so one with no tone can pass for part of a marked one. With no
+  space after the stop, that happens if the next word is in lower case ("dé.mo"), if the stop follows
+  anything but a lower-case letter ("DÉ.Mo", "3.Mo", "(dé).Mo"), or if an address touches either word. It
+  also happens at a comma ("dé!, Mo"), and at "dé?Mo", whose `?` is taken for a lost letter.
+- **Some sentences are cut in two,** at an abbreviation other than Mr., Mrs., Ms., Dr. or Prof. ("Ph.D",
+  "etc.;"), at a title just after a bracket ("(Dr. Ade)"), or at a name such as "oko.Ng" that has no `@`,
+  `://` or `www.`. In "dé.“Mo", the opening quote stays with the first sentence.
 - **A sentence with one tone may still be marked only in part.** In a marked letter, "Mo lo sí oja."
   counts as marked, so it teaches `oja` and raises no question.
 - **A trusted writer who marks only some words of a sentence is taken at their word.** Their "Mo lo sí
@@ -125,7 +132,7 @@ The rules below share these gaps, since these jobs are only tested:
 - **Removing quoted text.** It isn't proved that all of a relative's words are used, or that none of
   yours is taken for theirs.
 - **Finding where sentences and words end.** A sentence below is whatever the program took for one. If
-  it runs two together, as it does at "!😊", one with no tone can teach spellings, give cards and go
+  it runs two together, as it does at "dé.mo", one with no tone can teach spellings, give cards and go
   unasked. Numbers, addresses and garbled words don't count as words.
 - **Deciding which spellings fit a word that has some marks,** as `ọkọ̀` fits `ọko` and `òkò` doesn't.
 - **Reading senders and subjects:** whether they match a filter or a `--trust` text, who wrote a

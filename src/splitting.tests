@@ -16,7 +16,15 @@ test "a wrapped line goes on, and a short line or a paragraph ends" {
 
 test "splitting loses nothing but white space and a byte-order mark" (lines: List<Text>) {
   body = lines.join(".\n")
-  expect sentences(body).join(" ") == unicode.words(body.trim_prefix("\u{feff}")).join(" ")
+  whole = unicode.words(body.trim_prefix("\u{feff}")).join(" ")
+  var rest = whole[..]
+  for sentence in sentences(body) {
+    after = rest.strip_prefix(sentence) else panic("{sentence} isn't next")
+    expect after.is_empty() or after.starts_with(" ") or sentence.chars.any(is_stop)
+    rest = after.trim_prefix(" ")
+  }
+
+  expect rest.is_empty()
 }
 
 test "a byte-order mark isn't part of the first sentence" {
@@ -130,13 +138,13 @@ table Closing | text: Str {
   like_title  | "AdeDr"
 }
 
-table Stop | text: Str {
-  period   | "."
-  bang     | "!"
-  question | "?"
-  ellipsis | "…"
-  dots     | "..."
-  both     | "!?"
+table Stops | text: Str {
+  period    | "."
+  bang      | "!"
+  question  | "?"
+  ellipsis  | "…"
+  dots      | "..."
+  both      | "!?"
 }
 
 table Signs | text: Str {
@@ -150,7 +158,7 @@ table Signs | text: Str {
   smiley    | ":-)"
 }
 
-type Letter = List<(Opening, Inside, Closing, Stop, Signs, Bool)> where it.size <= 6
+type Letter = List<(Opening, Inside, Closing, Stops, Signs, Bool)> where it.size <= 6
 
 test "a letter comes apart into the sentences that it was made of" (letter: Letter) {
   var body = "", written = List<Text>()
@@ -179,7 +187,7 @@ test "every emoji, invisible character and sign but a comma stays with the stop 
 }
 
 test "a sentence's last word is still a word, whatever follows its stop" {
-  expect word_texts("Ó dé{each(Stop.all).text}{each(Signs.all).text}") == ["Ó", "dé"]
+  expect word_texts("Ó dé{each(Stops.all).text}{each(Signs.all).text}") == ["Ó", "dé"]
 }
 
 test "a stop after an address, a number or a capital ends a sentence only before a space" {
