@@ -737,3 +737,19 @@ test "an answer that ends in an emoji settles its sentence" with scenarios {
       """)
   })
 }
+
+test "a word whose tone was typed after its vowel is no spelling, and gives no card"
+    with scenarios {
+  with_tool(() => {
+    expect run_command("lookup \"oko ale n'ile\" testdata/late-tones.mbox") == prints("""
+        oko: no spelling in the marked mail
+        ale: no spelling in the marked mail
+        n'ile
+          1. n`ílé  (seen 1 time)
+             Bàbá wà n`ílé. [message 2]
+      """)
+    rows = run_command("cards --csv testdata/late-tones.mbox").stdout.lines().map(row => copy row)
+    expect rows.filter_map(row => row.split('"').get(3)).sorted()
+      == ["Bàbá", "n`ílé", "ní", "títí", "wà", "Ìbàdàn"]
+  })
+}
