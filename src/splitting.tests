@@ -200,3 +200,44 @@ test "a title ends a sentence at the end of a quotation, or with another stop" {
   first = each("“Mo rí Dr.”", "Mo rí Dr...", "Mo rí Dr.!😊", "Mo rí Dr!")
   expect sentences("{first} Ó lọ") == [first, "Ó lọ"]
 }
+
+table Syllable | text: Str                 | is_toneless_vowel: Bool {
+  bare         | "ba"                      | true
+  capitals     | "BU"                      | true
+  alone        | "i"                       | true
+  dotted       | "kọ"                      | true
+  lined        | "ṣe\u{329}"               | true
+  ogonek       | "Ǫ"                       | true
+  soft_hyphen  | "do\u{ad}"                | true
+  high         | "bí"                      | false
+  low          | "kọ\u{300}"               | false
+  decomposed   | "e\u{301}\u{323}\u{200b}" | false
+  circumflex   | "nâ"                      | false
+  nasal        | "n"                       | false
+}
+
+table ToneSign | text: Str | is_like_tone: Bool {
+  nothing      | ""        | false
+  grave        | "`"       | true
+  acute        | "´"       | true
+  apostrophe   | "’"       | false
+}
+
+type Typed = List<(Syllable, ToneSign)> where 1 <= it.size <= 4
+
+test "a word is found whole, or not at all if it has a tone typed after a vowel" (typed: Typed) {
+  written = typed.map(((syllable, sign)) => syllable.text + sign.text).join("")
+  is_garbled = typed.any(((syllable, sign)) => syllable.is_toneless_vowel and sign.is_like_tone)
+  word: List<Text> = if is_garbled {
+    []
+  } else {
+    [written.trim_suffix(typed[typed.size - 1].1.text)]
+  }
+
+  gap = each(" ", "-", ",", " `")
+  expect word_texts("rí{gap}{written}{gap}ni") == ["rí"] + word + ["ni"]
+}
+
+test "no piece of a word is left after a late tone" {
+  expect word_texts("ra mo`{each("´", "``", "'", "\u{323}", "\u{200b}")}bá ni") == ["ra", "ni"]
+}
