@@ -16,6 +16,7 @@ None.
 10. Trusting a sender never changes whether a sentence in an untrusted message counts as marked.
 11. Without `--trust`, no message is trusted, and every command answers as if there were no such option.
 12. A Yoruba sentence with no tone is unmarked, whoever is trusted.
+13. A word with a tone typed after its vowel is never a spelling or a card's answer.
 
 ## Other rules
 Mail
@@ -38,6 +39,7 @@ Words and sentences
 - Emoji, invisible characters and signs other than a comma may come between a stop and the space, and stay with its sentence. With no space, it ends if the stop follows a lower-case letter, with any marks, and a capital comes after those signs.
 - A sentence never ends inside an address, which is all the text between two spaces if that has `@`, `://` or `www.`, or at a `?` or `??` between two letters. The `.` of Mr., Mrs., Ms., Dr. or Prof. ends one only before a space, and only if other text comes before the title with no space, or closing quotes or brackets come after it.
 - A hyphen separates words, and an apostrophe doesn't, even if it's typed as a backtick or `´`. Numbers, addresses and garbled words such as `?eré` or `à*gbà*do` are skipped.
+- A word is skipped too if a backtick or `´` comes straight after an a, e, i, o or u that has no tone, with or without an underdot. A word that's joined to it by a hyphen or a comma is still read, and a card's prompt keeps the sign.
 - A `?` inside a word is a lost letter, so both words of "de?Mo" are skipped. At a word's end it's a question mark, even before an invisible character, so "díẹ̀" sent as "dí?" teaches `dí`. An intact HTML twin isn't used in its place.
 - A line below (U+0329), cedilla (U+0327), comma below (U+0326), ogonek (U+0328) or bar below (U+0331) is the same mark as a dot below, on any letter. Two of them on one letter count once.
 - Case, invisible characters and a mark that was typed twice don't make a new spelling. A spelling is shown as its sentence has it, except that a direction mark is dropped and any other control character is printed as `�`.

@@ -106,6 +106,11 @@ answer has no more weight than any other. `--trust` selects nothing, and quoted 
 - **Some sentences are cut in two,** at an abbreviation other than Mr., Mrs., Ms., Dr. or Prof. ("Ph.D",
   "etc.;"), at a title just after a bracket ("(Dr. Ade)"), or at a name such as "oko.Ng" that has no `@`,
   `://` or `www.`. In "dé.“Mo", the opening quote stays with the first sentence.
+- **A tone that's typed after its letter is never guessed.** A word such as ``ọkọ` `` or `ọkọ´` is skipped,
+  so it isn't taught, asked about or looked up, and an answer that has one lacks that word. So is a word
+  in which the sign was meant as an apostrophe or a closing quote, if it follows a vowel with no tone.
+  A tone that's typed as `'`, before its vowel, after an n or m, or after another tone is still lost, so
+  "ọkọ'" teaches `ọkọ`.
 - **A sentence with one tone may still be marked only in part.** In a marked letter, "Mo lo sí oja."
   counts as marked, so it teaches `oja` and raises no question.
 - **A trusted writer who marks only some words of a sentence is taken at their word.** Their "Mo lo sí

@@ -54,7 +54,7 @@ spec fn is_tone_mark(mark: Char) -> Bool {
   mark is '\u{300}' | '\u{301}' | '\u{302}' | '\u{303}' | '\u{304}' | '\u{30c}'
 }
 
-fn is_tone(mark: Char) -> Bool {
+pub fn is_tone(mark: Char) -> Bool {
   claim result == is_tone_mark(mark)
 
   mark is '\u{300}'..='\u{304}' | '\u{30c}'

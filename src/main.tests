@@ -750,6 +750,6 @@ test "a word whose tone was typed after its vowel is no spelling, and gives no c
       """)
     rows = run_command("cards --csv testdata/late-tones.mbox").stdout.lines().map(row => copy row)
     expect rows.filter_map(row => row.split('"').get(3)).sorted()
-      == ["Bàbá", "n`ílé", "ní", "títí", "wà", "Ìbàdàn"]
+      == ["Bàbá", "n`ílé", "ní", "wà", "Ìbàdàn"]
   })
 }

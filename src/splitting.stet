@@ -158,10 +158,33 @@ fn is_interrupted(token: Str) -> Bool {
   false
 }
 
+// Whether `char` is a tone that was typed after its vowel, as in "ọkọ`". It might be an apostrophe
+// too, so the word's spelling could only be guessed.
+fn is_late_tone(before: Str, char: Char) -> Bool {
+  if char is not '`' | '´' { return false }
+
+  (letters, marks) = unicode.split_suffix_where(before, attaches_to_letter)
+  var rest = letters
+  last = rest.next_back() else return false
+  letter = unicode.nfd("{last}{marks}")
+  letter[0].lower_ascii() is 'a' | 'e' | 'i' | 'o' | 'u' and not letter.chars.any(forms.is_tone)
+}
+
 // An apostrophe stays inside a word. In "n'ílé", from "ní ilé", the first tone isn't that of "ilé".
 fn token_words(token: Str, offset: Size) -> List<Span> {
-  var spans = List<Span>(), is_in_word = false, follows_apostrophe = false
+  var spans = List<Span>(), is_in_word = false, follows_apostrophe = false, is_skipping = false
   for (at, char) in unicode.char_indices(token) {
+    if is_in_word and is_late_tone(token[..at], char) {
+      _ = spans.pop()
+      is_in_word = false
+      is_skipping = true
+    }
+
+    if is_skipping {
+      is_skipping = begins_word(char) or attaches_to_letter(char) or forms.is_apostrophe(char)
+      continue
+    }
+
     start = offset + at
     end = start + char.utf8_size()
     if begins_word(char) and not is_in_word and not follows_apostrophe {
