@@ -753,3 +753,36 @@ test "a word whose tone was typed after its vowel is no spelling, and gives no c
       == ["Bàbá", "n`ílé", "ní", "wà", "Ìbàdàn"]
   })
 }
+
+fn garbled(number: Int) -> Text {
+  "tonemarks: message {number} was left out, because its marked letters are garbled\n"
+}
+
+test "UTF-8 that can only be decoded as Latin-1 is reported, and gives no spelling" with scenarios {
+  with_tool(() => {
+    ran = run_command("lookup 'ba de' testdata/garbled/footer.mbox")
+    expect ran.exit_code == 1 and ran.stderr == garbled(1)
+    expect ran.stdout == """
+        ba: no spelling in the marked mail
+        de
+          1. dé  (seen 1 time)
+             Bàbá ti dé. [message 2]
+
+      """
+  })
+}
+
+test "text that was sent garbled is reported, but a quote of it or true Latin-1 isn't"
+    with scenarios {
+  with_tool(() => {
+    ran = run_command("list testdata/garbled/kinds.mbox")
+    expect ran.exit_code == 1 and ran.stderr == garbled(1) + garbled(4)
+    expect ran.stdout == """
+      No.  Marked  Unmarked  Date  From                    Subject
+        2       1         0  -     Màmá <iya@example.org>  Quoted
+        3       1         0  -     Màmá <iya@example.org>  Latin
+
+      """
+    expect run_command("list testdata/garbled/kinds.mbox --pick 2-3").exit_code == 0
+  })
+}
