@@ -16,7 +16,7 @@ None.
 10. Trusting a sender never changes whether a sentence in an untrusted message counts as marked.
 11. Without `--trust`, no message is trusted, and every command answers as if there were no such option.
 12. A Yoruba sentence with no tone is unmarked, whoever is trusted.
-13. A word with a tone typed after its vowel is never a spelling or a card's answer.
+13. A word that has a tone typed after its vowel, or a marked letter's UTF-8 shown as Latin-1 or Windows-1252, is never a spelling or a card's answer.
 
 ## Other rules
 Mail
@@ -29,6 +29,7 @@ Mail
 - A line that begins with `>` is a quote, and so is a line ending in `wrote:` just before one. The rest of a message is left out after an "Original Message" or "Forwarded message" heading, a block of From and Sent, Date, To or Subject lines, or any other `wrote:` line that begins with "On", has a number or an address, or says "you wrote:".
 - In HTML, a block ends a sentence, a picture separates words, and struck-out text isn't read, though text that a style hides is. A flowed line never runs on into a quote or a heading.
 - Text labeled ASCII, Latin-1 or Windows-1252 is read as UTF-8 if it's valid as that, and otherwise Latin-1 is read as Windows-1252. Damaged text is never repaired.
+- A message is reported and left out if its own words, without quotes or headers, show a marked Yoruba letter's UTF-8 as Latin-1 or Windows-1252. Such a letter is a vowel with one tone, an e, o or s with any kind of underdot, an e or o with both, an m or n with a grave, acute or macron, or a tone or underdot by itself. `�` is taken for the byte 8D, which ends "ọ". An intact HTML twin isn't used instead, and each copy is reported.
 - Direction marks (U+061C, U+200E, U+200F, U+202A to U+202E and U+2066 to U+2069) are dropped from a body, a header and a looked-up phrase, which read and print just as they would without them.
 - A message is reported and left out if text that would be read has an unknown transfer encoding. The known labels are 7bit, 7-bit, 8bit, 8-bit, binary, quoted-printable and base64, in any case, and with any quotes, comments or parameters. A missing or empty label is fine, unless the nearest one on a multipart around the text is unknown.
 - An encrypted message is reported and left out, and so is one whose headers break off before saying how it's encoded, or whose text is seen to be cut short.

@@ -46,8 +46,8 @@ The `lookup` above prints this for `oko`:
 A spelling that was seen beside the same words comes first, and then the commonest. The order is a
 hint, and the right word may be one that nobody has marked yet. NOTES.md has the finer rules.
 
-It exits with 1 if it left out a message that was damaged or couldn't be decoded, with 2 for a bad
-command line, a source that can't be opened or an empty selection, and with 3 if output was lost. It
+It exits with 1 if it left out a message that was damaged, garbled or couldn't be decoded, with 2 for a
+bad command line, a source that can't be opened or an empty selection, and with 3 if output was lost. It
 reads about 1,000 short messages a second, and holds their text in memory.
 
 ## Asking the family
@@ -111,6 +111,12 @@ answer has no more weight than any other. `--trust` selects nothing, and quoted 
   in which the sign was meant as an apostrophe or a closing quote, if it follows a vowel with no tone.
   A tone that's typed as `'`, before its vowel, after an n or m, or after another tone is still lost, so
   "ọkọ'" teaches `ọkọ`.
+- **One garbled letter loses its whole message,** which is reported and never repaired. That's a marked
+  Yoruba letter shown as Latin-1 or Windows-1252, such as "Ã¡" for á. Another language's á counts too, and
+  so does true text that looks the same, such as the Portuguese "IRMÃ”".
+- **Other garbling isn't noticed,** and may still teach a spelling: that of other letters and signs ("Ã±",
+  "â€™"), through another character set, or with a byte dropped or changed, as when the no-break space
+  of a garbled à has become a plain one. Senders, subjects and quotes aren't checked.
 - **A sentence with one tone may still be marked only in part.** In a marked letter, "Mo lo sí oja."
   counts as marked, so it teaches `oja` and raises no question.
 - **A trusted writer who marks only some words of a sentence is taken at their word.** Their "Mo lo sí
@@ -139,13 +145,15 @@ The rules below share these gaps, since these jobs are only tested:
 - **Finding where sentences and words end.** A sentence below is whatever the program took for one. If
   it runs two together, as it does at "dé.mo", one with no tone can teach spellings, give cards and go
   unasked. Numbers, addresses and garbled words don't count as words.
+- **Recognizing garbled text,** including a tone that's typed after its letter.
 - **Deciding which spellings fit a word that has some marks,** as `ọkọ̀` fits `ọko` and `òkò` doesn't.
 - **Reading senders and subjects:** whether they match a filter or a `--trust` text, who wrote a
   message, and whether it's a reply.
 
 **Selecting.** Every message that's used passed the filters, and keeps its number, sender, date and
 subject. One that passed them is left out only if it's counted as unreadable, or is a copy of one that's
-kept. A copy has exactly the same sender, day, subject and decoded body, and only one copy is used. Every
+kept. It's counted so only if Python couldn't decode it or its own words were found to be garbled, and no
+such message is used. A copy has exactly the same sender, day, subject and decoded body, and only one copy is used. Every
 sentence comes from the message that it names, and holds every word that was found in it.
 
 **Trust.** A message is trusted exactly if its own sender matches a `--trust` text, so none is without

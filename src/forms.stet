@@ -67,7 +67,7 @@ spec fn is_underdot_mark(mark: Char) -> Bool {
   mark is '\u{323}' | '\u{329}' | '\u{327}' | '\u{326}' | '\u{328}' | '\u{331}'
 }
 
-fn is_underdot(mark: Char) -> Bool {
+pub fn is_underdot(mark: Char) -> Bool {
   claim result == is_underdot_mark(mark)
 
   mark is '\u{323}' | '\u{326}'..='\u{329}' | '\u{331}'

@@ -32,6 +32,8 @@ LABEL_EXTRAS = re.compile(r"\((?:[^()]|\([^()]*\))*\)|; ?(?:[\w-]+=.*)?$")
 # These come unseen with pasted text. They're dropped as soon as it's decoded, since they would hide
 # the spaces and line ends beside them. readings.stet drops the same ones from a phrase.
 DIRECTION_MARKS = re.compile("[\u061c\u200e\u200f\u202a-\u202e\u2066-\u2069]")
+# A no-break space after "Ã" is the second half of a garbled "à", which garbling.stet has to see.
+SPACES = re.compile(r"(?!(?<=Ã)\xa0)\s+")
 
 
 class Unreadable(Exception):
@@ -119,12 +121,17 @@ def parse(raw):
         if message.get_content_type() in ENCRYPTED_TYPES:
             raise Unreadable("it's encrypted")
         # Copies of a message differ in how many line ends their sources leave after it.
-        body = Body.text(visible_text(message).rstrip())
+        body = Body.text(without_final_spaces(visible_text(message)))
     except Unreadable as error:
         body = Body.unreadable(str(error))
     except Exception as error:  # The email module raises many kinds on malformed mail.
         body = Body.unreadable(f"it's malformed ({type(error).__name__})")
     return Mail(sender, date, subject, body)
+
+
+def without_final_spaces(text):
+    spaces = SPACES.search(text, len(text.rstrip()))
+    return text[: spaces.start()] if spaces else text
 
 
 def header(message, name):
@@ -269,7 +276,7 @@ class HtmlText(HTMLParser):
         data = DIRECTION_MARKS.sub("", data)  # An entity such as &lrm; has only now been decoded.
         if self.hidden or not data:
             return
-        text = re.sub(r"\s+", " ", data)
+        text = SPACES.sub(" ", data)
         if self.quoted:
             self.pieces.append(f"> {text}\n")
         else:

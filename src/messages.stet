@@ -1,6 +1,7 @@
 // Numbers the mail, and picks out the messages that the learner asked for.
 import text_search
 import unicode
+import ./garbling
 import ./mail_reader { Mail }
 import ./quoting
 
@@ -85,6 +86,11 @@ spec fn is_copy(a: Mail, b: Mail) -> Bool {
   a.sender == b.sender and a.date == b.date and a.subject == b.subject and a.body == b.body
 }
 
+// Garbling in a quote doesn't count, since that's never read.
+spec fn is_readable(mail: Mail) -> Bool {
+  mail.body is :text(text) and not garbling.has_garbled_letter(quoting.own_words(text))
+}
+
 // A message that was supplied twice is kept once, so that it isn't counted twice as evidence.
 // `trusted` has parts of senders, and selects nothing.
 pub fn select(all_mail: [Mail], selection: Selection, trusted: [Text] = []) -> Selected {
@@ -104,12 +110,18 @@ pub fn select(all_mail: [Mail], selection: Selection, trusted: [Text] = []) -> S
   // None that was asked for is lost, unless it's reported or an exact copy is kept.
   claim every at, mail in all_mail {
     if selection.includes(at + 1, mail) {
-      if mail.body is :text(_) {
+      if is_readable(mail) {
         any kept in result.messages { is_copy(all_mail[kept.number - 1], mail) }
       } else {
         any skipped in result.unreadable { skipped.number == at + 1 }
       }
     }
+  }
+
+  // None that's kept is garbled, and none is reported without cause.
+  claim every message in result.messages { not garbling.has_garbled_letter(message.body) }
+  claim every skipped in result.unreadable {
+    all_mail.get(skipped.number - 1) is some(mail) and not is_readable(mail)
   }
 
   // None is counted twice.
@@ -129,8 +141,14 @@ pub fn select(all_mail: [Mail], selection: Selection, trusted: [Text] = []) -> S
     if not selection.includes(number, mail) { continue }
 
     match mail.body {
-      :text(text) => if seen.add(mail) {
+      :text(text) => if not seen.has(mail) {
         body = quoting.own_words(text)
+        if garbling.has_garbled_letter(body) {
+          selected.unreadable.push(Unreadable { number, reason: "its marked letters are garbled" })
+          continue
+        }
+
+        _ = seen.add(mail)
         selected.messages.push(Message {
           number,
           sender: mail.sender,

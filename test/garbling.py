@@ -79,6 +79,8 @@ def true_latin_1():
     """Some of these pairs of a letter and a sign are also the UTF-8 of some other letter."""
     signs = ["»", "”", "’", "…", "\u00a0", "»…", "»”", "»\u00a0", "—", "©"]
     for letter, case, sign in itertools.product("àáèéìíòóùú", [str.lower, str.upper], signs):
+        if case(letter) + sign in ("È©", "Ì©"):
+            continue  # These are just how a cedilla on e and a line below look when they're garbled.
         written = word(next(numbers)).replace("kọ̀", "kò")
         text = f"Mo {written}. The word is «b{case(letter)}{sign} I think."
         yield message(text.encode("cp1252"), "text/plain; charset=iso-8859-1"), {written}
