@@ -17,10 +17,12 @@ None.
 11. Without `--trust`, no message is trusted, and every command answers as if there were no such option.
 12. A Yoruba sentence with no tone is unmarked, whoever is trusted.
 13. A word that has a tone typed after its vowel, or a marked letter's UTF-8 shown as Latin-1 or Windows-1252, is never a spelling or a card's answer.
+14. A source that changes never gives a partial answer without a warning.
 
 ## Other rules
 Mail
 - Messages are numbered through all the sources in order, whatever is selected. A second copy of a message, with the same sender, day, subject and body, is left out.
+- Once all the sources have been read, each is checked again, and any change refuses the run, even new mail or a change to a message that isn't selected. A file counts as changed if it was written, touched or replaced. A folder does only if its messages or their order differ, so a Maildir's message may move to cur/ or get new flags.
 - In an mbox file, `>From ` is read as the writer's own `From `. A `From ` line with no date or headers doesn't begin a message.
 - A message has to match each kind of filter, and any one value of a repeated one. Case and marks are ignored.
 - A message is trusted if its sender has any `--trust` TEXT in it, matched as `--from` matches. So an empty TEXT trusts every message, and a writer's mail under another sender may be untrusted. `--trust` selects nothing, and a TEXT that matches nobody isn't an error.

@@ -47,8 +47,10 @@ A spelling that was seen beside the same words comes first, and then the commone
 hint, and the right word may be one that nobody has marked yet. NOTES.md has the finer rules.
 
 It exits with 1 if it left out a message that was damaged, garbled or couldn't be decoded, with 2 for a
-bad command line, a source that can't be opened or an empty selection, and with 3 if output was lost. It
-reads about 1,000 short messages a second, and holds their text in memory.
+bad command line, an empty selection or a source that can't be opened, and with 3 if output was lost. If
+a source changes while the mail is being read, it names that source, prints no answer and exits with 2,
+so run it again. A Maildir's messages may move from new/ to cur/ meanwhile. It reads about 1,000 short
+messages a second, and holds their text in memory.
 
 ## Asking the family
 `out/tonemarks letters testdata/family.mbox --count 1` prints a draft for you to send:
@@ -117,6 +119,7 @@ answer has no more weight than any other. `--trust` selects nothing, and quoted 
 - **Other garbling isn't noticed,** and may still teach a spelling: that of other letters and signs ("Ã±",
   "â€™"), through another character set, or with a byte dropped or changed, as when the no-break space
   of a garbled à has become a plain one. Senders, subjects and quotes aren't checked.
+- **A source that stays half written for the whole run** can't be told from a shorter one.
 - **A sentence with one tone may still be marked only in part.** In a marked letter, "Mo lo sí oja."
   counts as marked, so it teaches `oja` and raises no question.
 - **A trusted writer who marks only some words of a sentence is taken at their word.** Their "Mo lo sí
@@ -222,6 +225,7 @@ these are only tested:
 - that no command changes an mbox file, a Maildir, a folder of .eml files or a single message
 - that the same letters read alike from each kind of source, and that those that are damaged or in an
   unknown encoding are reported
+- that a source that changes while it's read gives the old answer, the new one or a refusal
 - that direction marks in the mail or in a phrase change nothing
 - which words `lookup` looks up, the ranking and its counts, the order of cards and questions, which
   sentence is chosen for each, and asking about a word that has one spelling

@@ -7,15 +7,16 @@ import email.errors
 import email.parser
 import email.policy
 import email.utils
+import hashlib
 import itertools
 import mailbox
 import os
 import quopri
 import re
-from contextlib import closing
+from contextlib import closing, contextmanager, suppress
 from html.parser import HTMLParser
 
-from stet import Body, CantOpen, Mail
+from stet import Body, CantOpen, Contents, Mail
 
 # Mailers often put one of these labels on UTF-8, or Latin-1's on Windows-1252. Each is tried in turn.
 LIKELY_CHARSETS = {
@@ -41,10 +42,43 @@ class Unreadable(Exception):
 
 
 def read(source):
+    """The stamp is of what was read: a file's is taken first, and a folder's comes from the very bytes."""
+    with reporting_errors():
+        if not os.path.isdir(source):
+            before = file_stamp(source)
+            return Contents([parse(raw) for raw in raw_messages(source)], before)
+
+        mail, digests = [], []
+        for raw in raw_messages(source):
+            mail.append(parse(raw))
+            digests.append(digest(raw))
+        return Contents(mail, "".join(digests))
+
+
+def stamp(source):
+    """A folder's stamp comes from its messages, since moving one to cur/ changes its name and times."""
+    with reporting_errors():
+        return "".join(map(digest, raw_messages(source))) if os.path.isdir(source) else file_stamp(source)
+
+
+def file_stamp(path):
+    """A mail program may put the mtime back after it saves, but it can't do that to the ctime."""
+    stat = os.stat(path)
+    return f"{stat.st_ino} {stat.st_size} {stat.st_mtime_ns} {stat.st_ctime_ns}"
+
+
+def digest(raw):
+    return hashlib.sha256(raw).hexdigest()
+
+
+@contextmanager
+def reporting_errors():
     try:
-        return [parse(raw) for raw in raw_messages(source)]
+        yield
     except OSError as error:
         raise CantOpen((error.strerror or str(error)).lower()) from error
+    except mailbox.NoSuchMailboxError as error:
+        raise CantOpen("it has gone") from error
 
 
 def raw_messages(source):
@@ -59,7 +93,7 @@ def raw_messages(source):
 def folder_messages(folder):
     if all(os.path.isdir(os.path.join(folder, name)) for name in ("cur", "new")):
         maildir = mailbox.Maildir(folder, create=False)
-        yield from (maildir.get_bytes(key) for key in sorted(maildir.keys()) if not key.startswith("."))
+        yield from (maildir_message(maildir, key) for key in maildir_keys(folder))
         return
 
     names = sorted(name for name in os.listdir(folder) if name.lower().endswith(".eml") and name[0] != ".")
@@ -68,6 +102,21 @@ def folder_messages(folder):
     for name in names:
         with open(os.path.join(folder, name), "rb") as file:
             yield file.read()
+
+
+def maildir_keys(folder):
+    """The mailbox module lists cur/ before new/, so it misses a message that moves in between."""
+    entries = (entry for name in ("new", "cur") for entry in os.scandir(os.path.join(folder, name)))
+    names = (entry.name for entry in entries if not entry.is_dir() and not entry.name.startswith("."))
+    return sorted({name.partition(mailbox.Maildir.colon)[0] for name in names})
+
+
+def maildir_message(maildir, key):
+    """An attempt fails if the message is renamed just then, as it may be for a move and again for a flag."""
+    for _ in range(3):
+        with suppress(KeyError, FileNotFoundError):
+            return maildir.get_bytes(key)
+    raise CantOpen("one of its messages has gone")
 
 
 def file_messages(path):

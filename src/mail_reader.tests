@@ -1,8 +1,8 @@
 // These tests run the real Python on the files in testdata/.
 
 fn opened(source: grants.Readable) -> List<Mail> {
-  :ok(mail) = MailReader.read(source) else panic("the mail couldn't be opened")
-  mail
+  :ok(contents) = MailReader.read(source) else panic("the mail couldn't be opened")
+  contents.mail
 }
 
 fn Mail.text(self) -> Text {

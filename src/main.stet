@@ -8,7 +8,7 @@ import system
 import ./cards
 import ./drafts
 import ./index { Index }
-import ./mail_reader { Mail, MailReader }
+import ./mail_reader { Contents, Mail, MailReader }
 import ./messages { Message, Selected, Selection }
 import ./questions
 import ./readings
@@ -77,18 +77,38 @@ fn Command.sources(self) -> [cli.File] {
 
 type Refusal { reason: Text }
 
+fn refusal_of(source: cli.File, reason: Str) -> Refusal {
+  Refusal { reason: "{source.text()}: {reason}" }
+}
+
+const no_answer = "the mail reader gave no answer"
+
+fn read_source(source: cli.File) -> Contents {
+  match MailReader.read(grants.readable(source.path())) {
+    :ok(contents) => contents
+    :failed(e) => fail refusal_of(source, e.reason)
+    :timed_out | :canceled | :malformed => fail refusal_of(source, no_answer)
+  }
+}
+
+fn check_unchanged(source: cli.File, stamp: Str) {
+  match MailReader.stamp(grants.readable(source.path())) {
+    :ok(now) if now == stamp => {}
+    :ok(_) | :failed(_) => fail refusal_of(source, "it changed while it was read, so try again")
+    :timed_out | :canceled | :malformed => fail refusal_of(source, no_answer)
+  }
+}
+
 fn read_mail(sources: [cli.File]) -> List<Mail> {
-  var mail = List<Mail>()
+  var mail = List<Mail>(), stamps = List<Text>()
   for source in sources {
-    match MailReader.read(grants.readable(source.path())) {
-      :ok(found) => mail.extend(found)
-      :failed(e) => fail Refusal { reason: "{source.text()}: {e.reason}" }
-      :timed_out | :canceled | :malformed => fail Refusal {
-        reason: "{source.text()}: the mail reader gave no answer",
-      }
-    }
+    Contents { mail: found, stamp } = read_source(source)
+    mail.append(found)
+    stamps.push(stamp)
   }
 
+  // This waits until all have been read, since a message may move from one source to another.
+  for at, source in sources { check_unchanged(source, stamps[at]) }
   mail
 }
 

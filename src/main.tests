@@ -1,5 +1,6 @@
 // These tests run the real main on a simulated machine, with the real Python reading testdata/.
 import server/scenarios { CommandResult, run_command }
+import ./mail_reader { CantOpen }
 
 fn with_tool(scene: fn()) { scenarios.run(main, autostart: false, scene) }
 
@@ -784,5 +785,15 @@ test "text that was sent garbled is reported, but a quote of it or true Latin-1 
 
       """
     expect run_command("list testdata/garbled/kinds.mbox --pick 2-3").exit_code == 0
+  })
+}
+
+test "no command answers from a source that has changed" with scenarios {
+  command = each("list", "read", "lookup oko", "cards", "questions", "letters")
+  source = each("testdata/family.mbox", "testdata/damaged.mbox", "testdata/maildir")
+  MailReader.stamp.answer_next(each(:ok("another stamp"), :failed(CantOpen { reason: "gone" })))
+  with_tool(() => {
+    expect run_command("{command} {source} testdata/latin-1.eml")
+      == refuses("{source}: it changed while it was read, so try again")
   })
 }

@@ -110,9 +110,14 @@ test "a reply has the draft's subject in its own, in any case and with any marks
   expect not message("Tone marks", each("", "Re: News", "Tone mark", "Marks, tone")).is_reply
 }
 
+fn opened(source: grants.Readable) -> List<Mail> {
+  :ok(contents) = MailReader.read(source) else panic("no mail")
+  contents.mail
+}
+
 fn bodies(source: grants.Readable) -> List<Text> {
-  :ok(all_mail) = MailReader.read(source) else panic("no mail")
-  select(all_mail, Selection {}).messages.map(message => message.body.words().list().join(" "))
+  select(opened(source), Selection {}).messages
+    .map(message => message.body.words().list().join(" "))
 }
 
 test "a reply has its own words once, in plain text or in HTML" {
@@ -130,6 +135,6 @@ test "the learner's attempt is left out, however a mailer quotes it" {
 test "an mbox file gives its letters as they were written, and a copy of it adds none" {
   expect bodies(grants.readable("testdata/envelopes.mbox"))
     == ["From Grandma: Bàbá dé.", "Ó dé. From Grandma: Bàbá dé."]
-  expect MailReader.read(grants.readable("testdata/envelopes-from-windows.mbox"))
-    == MailReader.read(grants.readable("testdata/envelopes.mbox"))
+  expect opened(grants.readable("testdata/envelopes-from-windows.mbox"))
+    == opened(grants.readable("testdata/envelopes.mbox"))
 }
