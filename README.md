@@ -107,7 +107,8 @@ answer has no more weight than any other. `--trust` selects nothing, and quoted 
   also happens at a comma ("dé!, Mo"), and at "dé?Mo", whose `?` is taken for a lost letter.
 - **Some sentences are cut in two,** at an abbreviation other than Mr., Mrs., Ms., Dr. or Prof. ("Ph.D",
   "etc.;"), at a title just after a bracket ("(Dr. Ade)"), or at a name such as "oko.Ng" that has no `@`,
-  `://` or `www.`. In "dé.“Mo", the opening quote stays with the first sentence.
+  `://` or `www.`. In "dé.“Mo", the opening quote stays with the first sentence, and so does the `?` of
+  "dé.?MỌ", though it may be a lost letter.
 - **A tone that's typed after its letter is never guessed.** A word such as ``ọkọ` `` or `ọkọ´` is skipped,
   so it isn't taught, asked about or looked up, and an answer that has one lacks that word. So is a word
   in which the sign was meant as an apostrophe or a closing quote, if it follows a vowel with no tone.
@@ -156,8 +157,9 @@ The rules below share these gaps, since these jobs are only tested:
 **Selecting.** Every message that's used passed the filters, and keeps its number, sender, date and
 subject. One that passed them is left out only if it's counted as unreadable, or is a copy of one that's
 kept. It's counted so only if Python couldn't decode it or its own words were found to be garbled, and no
-such message is used. A copy has exactly the same sender, day, subject and decoded body, and only one copy is used. Every
-sentence comes from the message that it names, and holds every word that was found in it.
+such message is used. A copy has exactly the same sender, day, subject and decoded body, and only one
+copy is used. Every sentence comes from the message that it names, and holds every word that was found
+in it.
 
 **Trust.** A message is trusted exactly if its own sender matches a `--trust` text, so none is without
 the option. The rules for selecting hold whoever is trusted.
