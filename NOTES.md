@@ -1,23 +1,18 @@
 # Notes
 
-## Open questions
-None.
-
 ## Rules that must always hold
-1. Every spelling that I'm offered was written in the mail that I selected, and I'm shown its sentence.
-2. Spellings that differ in a tone mark or an underdot are never merged.
-3. The same marks count as one spelling, however they were encoded and however the underdot was typed.
-4. A card's answer is what the writer put in that very sentence, and never a guess.
-5. When my mail has several spellings for a word, or none, I'm told to ask, except in a place where a reply has settled it.
-6. My mail is never changed or sent anywhere.
-7. A sentence with no tone mark never teaches me a spelling or gives me a card.
-8. A word is settled only by a reply that has that very sentence, and never while the answers that count disagree.
-9. Every word that isn't settled is read and asked about just as if no message were a reply.
-10. Trusting a sender never changes whether a sentence in an untrusted message counts as marked.
-11. Without `--trust`, no message is trusted, and every command answers as if there were no such option.
-12. A Yoruba sentence with no tone is unmarked, whoever is trusted.
-13. A word that has a tone typed after its vowel, or a marked letter's UTF-8 shown as Latin-1 or Windows-1252, is never a spelling or a card's answer.
-14. A source that changes never gives a partial answer without a warning.
+A word or a sentence here is what the program takes for one. README.md's limits say where that goes wrong.
+
+1. Every spelling that I'm offered is a word of the mail that I selected, and I'm shown its sentence.
+2. Spellings that differ in a tone mark or an underdot are never merged. The same marks count as one spelling, however they were encoded and however the underdot was typed.
+3. A card's answer is the word as that very sentence has it, and never a guess.
+4. When my mail has several spellings for a word with no tone in an unmarked sentence, or has none and the word is shaped like Yoruba, I'm told to ask, except in a place where a reply has settled it.
+5. A Yoruba sentence with no tone is unmarked, whoever is trusted. No sentence without a tone teaches me a spelling or gives me a card.
+6. A word is settled only by a reply that has all the words of its sentence, and never while the answers that count disagree.
+7. Trusting a sender never changes whether a sentence in an untrusted message counts as marked.
+8. No spelling or card's answer is a word with a late tone, or comes from a garbled message, as those are defined below.
+9. My mail is never changed or sent anywhere.
+10. A source that changes during a run never gives a partial answer without a warning.
 
 ## Other rules
 Mail
@@ -59,7 +54,7 @@ Suggestions, cards and questions
 - There's at most one card for a spelling, from the sentence nearest to seven words. Words with the most spellings come first.
 - A prompt shows square brackets as round ones. It takes the marks off numbers, addresses and garbled words too.
 - If the same sentence was marked in two ways, the words that differ give no card.
-- Rule 5 covers the words without a tone in an unmarked Yoruba sentence, apart from a foreign-looking one that nobody has marked. So Yoruba in an English sentence isn't asked about, and English with Yoruba's shape, such as "Hi Sam", is.
+- Only unmarked Yoruba sentences raise questions, and a foreign-looking word does only if somebody has marked it. So Yoruba in an English sentence isn't asked about, and English with Yoruba's shape, such as "Hi Sam", is.
 - There's one question for each doubtful word, about its least supported use. A word with one spelling is doubtful too, unless that was seen beside one of the same neighbors.
 
 Answers and drafts
