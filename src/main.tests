@@ -32,8 +32,9 @@ test "unreadable messages are reported, and the rest are used" with scenarios {
 }
 
 test "a source that isn't mail stops the run" with scenarios {
+  command = each("list", "cards")
   with_tool(() => {
-    expect run_command("list testdata/family.mbox testdata/notes.txt")
+    expect run_command("{command} testdata/family.mbox testdata/notes.txt")
       == refuses("testdata/notes.txt: it isn't an mbox file or a message")
   })
 }
@@ -795,5 +796,95 @@ test "no command answers from a source that has changed" with scenarios {
   with_tool(() => {
     expect run_command("{command} {source} testdata/latin-1.eml")
       == refuses("{source}: it changed while it was read, so try again")
+  })
+}
+
+test "list reads each kind of source, and leaves out a copy that's in another" with scenarios {
+  with_tool(() => {
+    top = "testdata/sources/each-kind"
+    expect run_command("list {top}/a.mbox {top}/box {top}/saved") == prints("""
+      No.  Marked  Unmarked  Date        From                    Subject
+        1       1         0  2026-03-14  Màmá <iya@example.org>  Car
+        2       0         1  -           tunde@example.org       Farm
+        4       0         2  -           tunde@example.org       Money
+        5       1         0  -           Màmá <iya@example.org>  Hoe
+      """)
+  })
+}
+
+test "a row of CSV has the day as its sender wrote it, or no day" with scenarios {
+  with_tool(() => {
+    rows = `"Baba ra [oko] tuntun.","ọkọ̀","Bàbá ra ọkọ̀ tuntun.",`
+      + "\"message 1, from Màmá <iya@example.org>, 2026-03-14\"\r\n"
+      + `"Mo ri [oko] naa.","ọkọ́","Mo rí ọkọ́ náà.",`
+      + "\"message 2, from tunde@example.org\"\r\n"
+    expect run_command("cards --csv --count 2 testdata/cards/two-senders.mbox")
+      == CommandResult { stdout: rows }
+  })
+}
+
+test "lookup finds a word that HTML or a flowed line broke, but none that's struck out or quoted"
+    with scenarios {
+  with_tool(() => {
+    expect run_command("lookup oko testdata/decoding/html-and-flowed") == prints("""
+        oko
+          1. ọkọ̀  (seen 1 time)
+             Bàbá ra ọkọ̀ tuntun. [message 1]
+          2. ọkọ́  (seen 1 time)
+             Mo rí ọkọ́ náà. [message 2]
+      """)
+  })
+}
+
+test "lookup takes no spelling from an HTML twin or an attachment" with scenarios {
+  with_tool(() => {
+    expect run_command("lookup oko testdata/decoding/nested-parts.eml") == prints("""
+        oko
+          1. ọkọ̀  (seen 1 time)
+             Mo rí ọkọ̀ náà. [message 1]
+      """)
+  })
+}
+
+test "lookup counts only the messages that match both the sender and the subject" with scenarios {
+  with_tool(() => {
+    mail = "testdata/selection/senders-and-subjects.mbox"
+    expect run_command("lookup 'fi oko' --from MAMA --subject ile {mail}") == prints("""
+        fi
+          1. fi  (seen 1 time, 1 before oko)
+             Mo fi ọkọ́ ṣiṣẹ́. [message 1]
+        oko
+          1. ọkọ́  (seen 1 time, 1 after fi)
+             Mo fi ọkọ́ ṣiṣẹ́. [message 1]
+          2. ọkọ̀  (seen 2 times)
+             Bàbá ra ọkọ̀ tuntun. [message 1]
+      """)
+  })
+}
+
+test "a late tone costs one word, and a lost letter or an interruption its whole token"
+    with scenarios {
+  with_tool(() => {
+    expect run_command("lookup 'ile eko oja iwe' testdata/skipped-words/hyphens.eml") == prints("""
+        ile
+          1. ilé  (seen 1 time)
+             Ó wà ní ilé-ẹkọ´ àti ọjà-?ba pẹ̀lú ìwé-à*gbà*do. [message 1]
+        eko: no spelling in the marked mail
+        oja: no spelling in the marked mail
+        iwe: no spelling in the marked mail
+      """)
+  })
+}
+
+test "a garbled letter is reported even if it's in entities, at the end of the text"
+    with scenarios {
+  with_tool(() => {
+    ran = run_command("list testdata/garbled/entities")
+    expect ran.exit_code == 1 and ran.stderr == garbled(1)
+    expect ran.stdout == """
+      No.  Marked  Unmarked  Date  From               Subject
+        2       0         1  -     tunde@example.org  Farm
+
+      """
   })
 }

@@ -1,0 +1,15 @@
+From family Sat Mar 14 09:00:00 2026
+From: Màmá <iya@example.org>
+Subject: Car
+Date: Sat, 14 Mar 2026 23:30:00 -0500
+Content-Type: text/plain; charset=utf-8
+
+Bàbá ra ọkọ̀ tuntun.
+
+From family Sat Mar 14 09:00:00 2026
+From: tunde@example.org
+Subject: Farm
+Content-Type: text/plain; charset=utf-8
+
+Mo lo si oko. Thank you.
+
