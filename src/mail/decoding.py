@@ -10,7 +10,7 @@ import re
 
 from stet import Body, Mail
 
-from .cleaning import DIRECTION_MARKS, without_final_spaces
+from .cleaning import without_direction_marks, without_final_spaces
 from .errors import Unreadable
 from .headers import day_sent, header, transfer_encoding
 from .html_text import html_text
@@ -85,7 +85,7 @@ def decoded(part, encoding):
             text.encode()  # UTF-7 can hold half of a surrogate pair.
         except UnicodeError:
             continue
-        return DIRECTION_MARKS.sub("", text).replace("\r\n", "\n").replace("\r", "\n")
+        return without_direction_marks(text).replace("\r\n", "\n").replace("\r", "\n")
     raise Unreadable(f"its text isn't valid {label}")
 
 

@@ -2,7 +2,7 @@
 import re
 from html.parser import HTMLParser
 
-from .cleaning import DIRECTION_MARKS, SPACES
+from .cleaning import with_single_spaces, without_direction_marks
 from .errors import Unreadable
 
 
@@ -50,10 +50,10 @@ class HtmlText(HTMLParser):
             self.pieces.append("\n\n")
 
     def handle_data(self, data):
-        data = DIRECTION_MARKS.sub("", data)  # An entity such as &lrm; has only now been decoded.
+        data = without_direction_marks(data)  # An entity such as &lrm; has only now been decoded.
         if self.hidden or not data:
             return
-        text = SPACES.sub(" ", data)
+        text = with_single_spaces(data)
         if self.quoted:
             self.pieces.append(f"> {text}\n")
         else:
