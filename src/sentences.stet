@@ -4,7 +4,8 @@
 // marks, and any of several words from one who doesn't.
 import ./forms { Form }
 import ./messages { Message }
-import ./splitting
+import ./sentence_splitting
+import ./word_splitting
 
 pub type Kind = marked | unmarked | not_yoruba
 
@@ -20,7 +21,7 @@ pub spec fn is_written_in(text: Str, word: Word) -> Bool {
 
 // They're all the words that the text has, in order.
 pub spec fn are_words_of(text: Str, words: [Word]) -> Bool {
-  words.size == splitting.words(text).size and every at, span in splitting.words(text) {
+  words.size == word_splitting.words(text).size and every at, span in word_splitting.words(text) {
     words[at].start == span.start and words[at].end() == span.end
   }
 }
@@ -142,7 +143,7 @@ pub fn Analyzer.words(edit self, text: Str) -> List<Word> {
   claim are_words_of(text, result)
 
   var words = List<Word>()
-  for span in splitting.words(text) {
+  for span in word_splitting.words(text) {
     written = text[span.start..span.end]
     form = @forms.get_or_insert_by(written, () => Frozen.of(Form(written)))
     words.push(Word { start: span.start, form })
@@ -152,11 +153,11 @@ pub fn Analyzer.words(edit self, text: Str) -> List<Word> {
 }
 
 pub fn Analyzer.sentences(edit self, message: Frozen<Message>) -> List<Frozen<Sentence>> {
-  claim result.map(sentence => sentence.text) == splitting.sentences(message.body)
+  claim result.map(sentence => sentence.text) == sentence_splitting.sentences(message.body)
   claim every sentence in result { sentence.message == message }
 
   var drafts = List<(Text, List<Word>)>(), whole = Census {}
-  for text in splitting.sentences(message.body) {
+  for text in sentence_splitting.sentences(message.body) {
     words = @words(text)
     census = Census.of(words)
     if census.is_yoruba() { whole.add(census) }
@@ -176,13 +177,14 @@ pub fn of_messages(messages: [Message]) -> List<Frozen<Sentence>> {
   // Each sentence is from the message that it names.
   claim every sentence in result {
     any message in messages {
-      sentence.message.value == message and splitting.sentences(message.body).has(sentence.text)
+      sentence.message.value == message
+        and sentence_splitting.sentences(message.body).has(sentence.text)
     }
   }
 
   // None is left out.
   claim every message in messages {
-    every text in splitting.sentences(message.body) {
+    every text in sentence_splitting.sentences(message.body) {
       any sentence in result { sentence.message.value == message and sentence.text == text }
     }
   }

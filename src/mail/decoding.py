@@ -121,7 +121,7 @@ def plain_text(part, text):
     # In RFC 3676, a line that ends in a space goes on, and with DelSp even in the middle of a word.
     # It never goes on into a quote, and a space at the start of a line is only padding.
     # Some mailers also leave a space after each heading of an earlier message, which has to keep its
-    # own line. So the doubtful breaks are left for splitting.stet to judge, as in any wrapped text.
+    # own line. So the doubtful breaks are left for sentence_splitting.stet to judge, as in any wrapped text.
     joint = "" if str(part.get_param("delsp", "")).lower() == "yes" else " "
     lines = text.split("\n")
     pieces = []
