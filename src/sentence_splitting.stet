@@ -1,6 +1,6 @@
 // Finds where a message's sentences end.
 import unicode
-import ./tokens { attaches_to_letter, begins_with_word, begins_word, is_address }
+import ./tokens { attaches_to_letter, is_address, is_letter_or_digit, starts_with_sign }
 
 // Mailers wrap at 70 to 78 bytes, which may be only 50 characters of marked text. A line that's
 // shorter than this was ended on purpose.
@@ -11,10 +11,7 @@ fn is_closer(char: Char) -> Bool { char is '"' | '\'' | '”' | '’' | '»' | '
 
 fn without_leading_signs(text: Str) -> Str {
   var rest = text
-  while not begins_with_word(rest) and not rest.starts_with(",") {
-    if rest.next_char() is none { break }
-  }
-
+  while starts_with_sign(rest) and not rest.starts_with(",") { _ = rest.next_char() }
   rest
 }
 
@@ -23,8 +20,10 @@ fn without_leading_signs(text: Str) -> Str {
 data Stop { before: Str, char: Char, signs: Str, after: Str }
 
 fn Stop.is_in_title(self) -> Bool {
-  word =
-    unicode.split_suffix_where(@before, char => begins_word(char) or attaches_to_letter(char)).1
+  word = unicode.split_suffix_where(
+    @before,
+    char => is_letter_or_digit(char) or attaches_to_letter(char),
+  ).1
   unicode.trim_where(word, unicode.is_default_ignorable) is "Mr" | "Mrs" | "Ms" | "Dr" | "Prof"
     and @char == '.'
     and not @signs.chars.any(is_stop)
@@ -35,7 +34,7 @@ fn Stop.ends_sentence_at_space(self, is_in_address: Bool) -> Bool {
   if not @is_in_title() { return true }
 
   // A title that has a quote or a bracket with it may be the sentence's last word.
-  is_alone = @signs.is_empty() and @before.chars.all(begins_word)
+  is_alone = @signs.is_empty() and @before.chars.all(is_letter_or_digit)
   not is_alone and @signs.chars.all(is_closer)
 }
 

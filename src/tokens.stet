@@ -7,8 +7,8 @@ pub fn is_address(token: Str) -> Bool {
   token.contains("@") or token.contains("://") or token.lower_ascii().contains("www.")
 }
 
-// U+FFFD stands for a letter that was lost on the way. Splitting there would make up two words.
-pub fn begins_word(char: Char) -> Bool {
+// The replacement character, U+FFFD, counts as a letter. Splitting there would make up two words.
+pub fn is_letter_or_digit(char: Char) -> Bool {
   (unicode.is_letter(char)
       and not forms.is_apostrophe(char)
       and not unicode.is_default_ignorable(char))
@@ -20,11 +20,15 @@ pub fn attaches_to_letter(char: Char) -> Bool {
   unicode.category(char) is :nonspacing_mark or unicode.is_default_ignorable(char)
 }
 
-// Whether it begins with a letter, a digit or an accent. Unicode counts ℹ and a keycap's digit
+// A sign is anything but a letter, a digit or an accent. Unicode counts ℹ and a keycap's digit
 // among those, but they're emoji.
-pub fn begins_with_word(text: Str) -> Bool {
+pub fn starts_with_sign(text: Str) -> Bool {
   var rest = text
   first = rest.next_char() else return false
-  if first == 'ℹ' or rest.trim_prefix("\u{fe0f}").starts_with("\u{20e3}") { return false }
-  begins_word(first) or (attaches_to_letter(first) and not unicode.is_default_ignorable(first))
+  if first == 'ℹ' or rest.trim_prefix("\u{fe0f}").starts_with("\u{20e3}") { return true }
+  not is_letter_or_digit(first) and not is_accent(first)
+}
+
+fn is_accent(char: Char) -> Bool {
+  attaches_to_letter(char) and not unicode.is_default_ignorable(char)
 }

@@ -1,7 +1,7 @@
 // Finds the words in a sentence.
 import unicode
 import ./forms
-import ./tokens { attaches_to_letter, begins_with_word, begins_word, is_address }
+import ./tokens { attaches_to_letter, is_address, is_letter_or_digit, starts_with_sign }
 
 // Byte offsets in a sentence.
 pub data Span { start: Size, end: Size }
@@ -10,7 +10,8 @@ pub data Span { start: Size, end: Size }
 // either side of that isn't a word.
 fn is_garbled(token: Str) -> Bool {
   token.contains("&#") or token.split('?').list()[1..].any(after => {
-    begins_with_word(unicode.trim_where(after, unicode.is_default_ignorable))
+    visible = unicode.trim_where(after, unicode.is_default_ignorable)
+    not visible.is_empty() and not starts_with_sign(visible)
   })
 }
 
@@ -21,7 +22,7 @@ fn is_interrupted(token: Str) -> Bool {
     if char is '*' | '_' or unicode.category(char) is :control {
       follows_stray = follows_letter
     } else {
-      follows_letter = begins_word(char) or attaches_to_letter(char)
+      follows_letter = is_letter_or_digit(char) or attaches_to_letter(char)
       if follows_letter and follows_stray { return true }
       follows_stray = false
     }
@@ -53,18 +54,19 @@ fn token_words(token: Str, offset: Size) -> List<Span> {
     }
 
     if is_skipping {
-      is_skipping = begins_word(char) or attaches_to_letter(char) or forms.is_apostrophe(char)
+      is_skipping =
+        is_letter_or_digit(char) or attaches_to_letter(char) or forms.is_apostrophe(char)
       continue
     }
 
     start = offset + at
     end = start + char.utf8_size()
-    if begins_word(char) and not is_in_word and not follows_apostrophe {
+    if is_letter_or_digit(char) and not is_in_word and not follows_apostrophe {
       spans.push(Span { start, end })
     }
 
     follows_apostrophe = is_in_word and forms.is_apostrophe(char)
-    is_in_word = begins_word(char) or (is_in_word and attaches_to_letter(char))
+    is_in_word = is_letter_or_digit(char) or (is_in_word and attaches_to_letter(char))
     if is_in_word { spans[spans.size - 1].end = end }
   }
 
