@@ -77,12 +77,12 @@ table Gap        | written: Str          | shown: Str {
   bracket        | "] ["                 | ") ("
   number         | " [2nd] "             | " (2nd) "
   address        | " ade@oko.ng "        | " ade@oko.ng "
-  garbled        | " l&#7885; "          | " l&#7885; "
+  lost_letter    | " l&#7885; "          | " l&#7885; "
   emoji          | " ❤\u{fe0f} "         | " ❤\u{fe0f} "
   symbol         | " ≠ "                 | " ≠ "
   marked_number  | " 2ọkọ̀ "              | " 2oko "
   marked_address | " bàbá@oko.ng "       | " baba@oko.ng "
-  marked_garbled | " O\u{329}k?\u{300} " | " Ok? "
+  marked_lost    | " O\u{329}k?\u{300} " | " Ok? "
   marked_bold    | " à*gbà*do "          | " a*gba*do "
 }
 

@@ -20,15 +20,15 @@ pub fn attaches_to_letter(char: Char) -> Bool {
   unicode.category(char) is :nonspacing_mark or unicode.is_default_ignorable(char)
 }
 
-// A sign is anything but a letter, a digit or an accent. Unicode counts ℹ and a keycap's digit
+// A sign is anything but a letter, a digit or a visible mark. Unicode counts ℹ and a keycap's digit
 // among those, but they're emoji.
 pub fn starts_with_sign(text: Str) -> Bool {
   var rest = text
   first = rest.next_char() else return false
   if first == 'ℹ' or rest.trim_prefix("\u{fe0f}").starts_with("\u{20e3}") { return true }
-  not is_letter_or_digit(first) and not is_accent(first)
+  not is_letter_or_digit(first) and not is_visible_mark(first)
 }
 
-fn is_accent(char: Char) -> Bool {
+fn is_visible_mark(char: Char) -> Bool {
   attaches_to_letter(char) and not unicode.is_default_ignorable(char)
 }

@@ -10,20 +10,12 @@ test "marks and inner apostrophes stay in their words" {
     == ["a", "b", "c", "\u{fffd}k\u{fffd}"]
 }
 
-test "numbers and addresses aren't words" {
-  expect word_texts("wo 2nd ade@oko.ng https://oko.ng/ile 12 ni") == ["wo", "ni"]
-}
-
 test "words are in order, and don't overlap" (sentence: Text) {
   var done = 0
   for span in words(sentence) {
     expect done <= span.start < span.end and sentence.slice(span.start, span.end) is not none
     done = span.end
   }
-}
-
-test "the pieces of a garbled word aren't words" {
-  expect word_texts("Ó ?eré l&#7885;&#769;nàá bí?” ni??") == ["Ó", "bí", "ni"]
 }
 
 test "a word stays whole, whichever accent it has and however that's encoded" {
@@ -35,7 +27,32 @@ test "a word stays whole, whichever accent it has and however that's encoded" {
   }
 }
 
-test "a word is garbled if a mark follows its lost letter" {
+test "no invisible character is a word" {
+  for code in 0..0x10000 {
+    char = Char.of(u32(code)) else continue
+    if unicode.is_default_ignorable(char) { expect word_texts("ra {char} ni") == ["ra", "ni"] }
+  }
+}
+
+test "a sentence's last word is still a word, whatever follows its stop" {
+  expect word_texts("Ó dé{each(Stops.all).text}{each(Signs.all).text}") == ["Ó", "dé"]
+}
+
+test "numbers and addresses aren't words" {
+  expect word_texts("wo 2nd ade@oko.ng https://oko.ng/ile 12 ni") == ["wo", "ni"]
+}
+
+test "an address is skipped, in any case and whatever it's wrapped in" {
+  address = each("www.oko.ng", "WWW.OKO.NG", "Www.oko.ng/ile", "https://oko.ng", "ade@oko.ng")
+  (open, close) = each(("", "."), ("(", ")"), ("<", ">"), ("“", "”"), ("*", "*"))
+  expect word_texts("wo {open}{address}{close} ni") == ["wo", "ni"]
+}
+
+test "the pieces on either side of a lost letter aren't words" {
+  expect word_texts("Ó ?eré l&#7885;&#769;nàá bí?” ni??") == ["Ó", "bí", "ni"]
+}
+
+test "a question mark with an accent on it is a lost letter" {
   expect word_texts("wo ọk?\u{300} www.oko.ng ni") == ["wo", "ni"]
 }
 
@@ -57,23 +74,6 @@ test "whatever a keyboard or a mailer puts inside a word, it stays whole or is s
     expect word_texts("ra {start}{stray}{end}{stray} ni") == ["ra", "ni"]
     expect word_texts("ra {stray}{start}{end}{stray}, ni") == ["ra", start + end, "ni"]
   }
-}
-
-test "an address is skipped, in any case and whatever it's wrapped in" {
-  address = each("www.oko.ng", "WWW.OKO.NG", "Www.oko.ng/ile", "https://oko.ng", "ade@oko.ng")
-  (open, close) = each(("", "."), ("(", ")"), ("<", ">"), ("“", "”"), ("*", "*"))
-  expect word_texts("wo {open}{address}{close} ni") == ["wo", "ni"]
-}
-
-test "no invisible character is a word" {
-  for code in 0..0x10000 {
-    char = Char.of(u32(code)) else continue
-    if unicode.is_default_ignorable(char) { expect word_texts("ra {char} ni") == ["ra", "ni"] }
-  }
-}
-
-test "a sentence's last word is still a word, whatever follows its stop" {
-  expect word_texts("Ó dé{each(Stops.all).text}{each(Signs.all).text}") == ["Ó", "dé"]
 }
 
 table Syllable | text: Str                 | is_toneless_vowel: Bool {
@@ -102,8 +102,8 @@ type Typed = List<(Syllable, ToneSign)> where 1 <= it.size <= 4
 
 test "a word is found whole, or not at all if it has a tone typed after a vowel" (typed: Typed) {
   written = typed.map(((syllable, sign)) => syllable.text + sign.text).join("")
-  is_garbled = typed.any(((syllable, sign)) => syllable.is_toneless_vowel and sign.is_like_tone)
-  word: List<Text> = if is_garbled {
+  is_skipped = typed.any(((syllable, sign)) => syllable.is_toneless_vowel and sign.is_like_tone)
+  word: List<Text> = if is_skipped {
     []
   } else {
     [written.trim_suffix(typed[typed.size - 1].1.text)]
