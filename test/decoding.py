@@ -4,7 +4,7 @@ card for exactly the word that was written, unless it's reported as left out."""
 import base64
 import itertools
 
-from letters import check_answers, message, word
+from helpers import check_answers, message, word
 
 numbers = itertools.count()
 

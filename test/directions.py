@@ -6,7 +6,7 @@ import itertools
 import tempfile
 from pathlib import Path
 
-from letters import message, run, word
+from helpers import message, run, word
 
 MARKS = "\u061c\u200e\u200f\u202a\u202b\u202c\u202d\u202e\u2066\u2067\u2068\u2069"
 COMMANDS = [["list"], ["read"], ["lookup", "ri oko"], ["cards"], ["cards", "--csv"], ["questions"], ["letters"]]

@@ -5,7 +5,7 @@ import base64
 import itertools
 import unicodedata
 
-from letters import check_answers, message, word
+from helpers import check_answers, message, word
 
 TONES = "\u0300\u0301\u0302\u0303\u0304\u030c"
 UNDERDOTS = "\u0323\u0329\u0327\u0326\u0328\u0331"

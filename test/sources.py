@@ -4,7 +4,7 @@ another, when it has only copies."""
 import re
 from pathlib import Path
 
-from letters import message, run
+from helpers import message, run
 
 LETTERS = [
     message("Ó rí ọkọ̀.\n"),

@@ -4,7 +4,7 @@ a card for every word of the family's, and none for the learner's."""
 import html
 import itertools
 
-from letters import check_answers, message, word
+from helpers import check_answers, message, word
 
 # The family wrote {first} and {last}, and the learner wrote {attempt}.
 REPLIES = [

@@ -9,7 +9,7 @@ import time
 import unicodedata
 from email.message import EmailMessage
 
-from letters import run, word
+from helpers import run, word
 
 WRITERS = int(sys.argv[1]) if len(sys.argv) > 1 else 200
 GREETING = "Ẹ kú àárọ̀."
