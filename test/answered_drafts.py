@@ -5,18 +5,13 @@ that one sentence many answers. An argument sets the number of writers."""
 import mailbox
 import re
 import sys
-import time
-import unicodedata
 from email.message import EmailMessage
 
-from helpers import run, word
+from helpers import bare, output_of, word
 
+MAIL = "family.mbox"
 WRITERS = int(sys.argv[1]) if len(sys.argv) > 1 else 200
 GREETING = "Ẹ kú àárọ̀."
-
-
-def bare(text):
-    return "".join(char for char in unicodedata.normalize("NFD", text) if not unicodedata.combining(char))
 
 
 def send(sender, subject, body):
@@ -24,15 +19,6 @@ def send(sender, subject, body):
     message["From"], message["Subject"] = sender, subject
     message.set_content(body)
     box.add(message)
-
-
-def printed(command):
-    box.flush()
-    start = time.monotonic()
-    done = run(command, "family.mbox")
-    print(f"{command}: {time.monotonic() - start:.1f} s, {len(done.stdout):,} characters")
-    assert done.returncode == 0, done.stderr
-    return done.stdout
 
 
 def answer(address, draft):
@@ -47,12 +33,14 @@ def answer(address, draft):
 
 def answer_drafts(sentence_count):
     """The learner's own copy of each draft is kept in the mailbox too."""
-    drafts = re.findall(r"^To: (.*)\nSubject: Tone marks\n\n(.*\n\n(?:> .*\n)+)", printed("letters"), re.MULTILINE)
+    letters = output_of("letters", MAIL)
+    drafts = re.findall(r"^To: (.*)\nSubject: Tone marks\n\n(.*\n\n(?:> .*\n)+)", letters, re.MULTILINE)
     assert [address for address, _ in drafts] == senders
     for address, draft in drafts:
         assert draft.count("\n> ") == sentence_count, draft
         send("sam@example.org", "Tone marks", draft)
         answer(address, draft)
+    box.flush()
 
 
 box, with_marks = mailbox.mbox("family.mbox"), {}
@@ -61,12 +49,13 @@ for number, sender in enumerate(senders):
     sentences = [GREETING] + [f"Mo {word(number * 11 + at)}." for at in range(11)]
     with_marks |= {bare(sentence): sentence for sentence in sentences}
     send(sender, "News", " ".join(map(bare, sentences)))
+box.flush()
 
 answer_drafts(10)
 answer_drafts(2)
-assert printed("letters") == printed("questions") == "There's nothing to ask.\n"
+assert output_of("letters", MAIL) == output_of("questions", MAIL) == "There's nothing to ask.\n"
 
-entries = printed("read").rstrip("\n").split("\n\n")
+entries = output_of("read", MAIL).rstrip("\n").split("\n\n")
 assert len(entries) == WRITERS * 12
 for at, entry in enumerate(entries):
     asked, credit, quotation = entry.split("\n")

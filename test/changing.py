@@ -3,26 +3,16 @@
 before or after the change, or else name the source, print no answer and exit with 2."""
 import os
 import shutil
-import subprocess
 import tempfile
 import time
 from pathlib import Path
 
-ENVELOPE = b"From family Sat Mar 14 09:00:00 2026\n"
+from helpers import mbox, run, timed_run, write
 
 
 def letter(number):
     sender, written = [("mama", "ọkọ̀"), ("sam", "òkò")][number % 2]
     return f"From: {sender}@example.org\nSubject: {number}\n\nBàbá ra {written} tuntun.\n".encode()
-
-
-def mbox(letters):
-    return b"".join(ENVELOPE + each + b"\n" for each in letters)
-
-
-def write(path, data):
-    path.parent.mkdir(parents=True, exist_ok=True)
-    path.write_bytes(data)
 
 
 def overwrite(path, data):
@@ -32,19 +22,12 @@ def overwrite(path, data):
         file.truncate()
 
 
-def printed(arguments, change=lambda: None, delay=0):
-    command = [os.environ["PROGRAM"], *map(str, arguments)]
-    with subprocess.Popen(command, stdout=subprocess.PIPE, stderr=subprocess.PIPE, text=True) as program:
+def run_with_change(command, change, delay):
+    def wait_and_change():
         time.sleep(delay)
         change()
-        output, errors = program.communicate()
-    return program.returncode, output, errors
 
-
-def run_time(arguments):
-    start = time.monotonic()
-    printed(arguments)
-    return time.monotonic() - start
+    return run(*command, meanwhile=wait_and_change)
 
 
 def is_refusal(result, sources):
@@ -59,8 +42,9 @@ def check_large_mbox():
     write(path, mbox(letters))
     saved = mbox([b"Status: RO\n" + letters[0], *letters[1:]])
     command = ["lookup", "oko", "--from", "mama", path]
-    result = printed(command, lambda: overwrite(path, saved), run_time(command) / 2)
-    assert is_refusal(result, [path]) or (result[0] == 0 and "seen 2,000 times" in result[1]), result
+    _, seconds = timed_run(*command)
+    result = run_with_change(command, lambda: overwrite(path, saved), seconds / 2)
+    assert is_refusal(result, [path]) or (result.exit_code == 0 and "seen 2,000 times" in result.output), result
 
 
 def check_large_maildir():
@@ -68,8 +52,9 @@ def check_large_maildir():
     (folder / "new").mkdir(parents=True)
     for number in range(4000):
         write(folder / f"cur/{number:04}", letter(number))
-    result = printed(["list", folder], (folder / "cur/3999").unlink, run_time(["list", folder]) / 2)
-    assert is_refusal(result, [folder]) or (result[0] == 0 and result[1].count("\n") in (4000, 4001)), result
+    _, seconds = timed_run("list", folder)
+    result = run_with_change(["list", folder], (folder / "cur/3999").unlink, seconds / 2)
+    assert is_refusal(result, [folder]) or (result.exit_code == 0 and result.output.count("\n") in (4000, 4001)), result
 
 
 LETTERS = [letter(number) for number in range(600)]
@@ -137,12 +122,12 @@ def outcome(names, change, fraction):
     """Returns the sources, and what's printed before the change, during it and after it."""
     top = new_mail()
     sources = [top / name for name in names.split()]
-    command, start = ["list", *sources], time.monotonic()
-    before = printed(command)
-    during = printed(command, lambda: change(top), (time.monotonic() - start) * fraction)
-    after = printed(command)
+    command = ["list", *sources]
+    before, seconds = timed_run(*command)
+    during = run_with_change(command, lambda: change(top), seconds * fraction)
+    after = run(*command)
     shutil.rmtree(top)
-    assert before[0] == 0, before
+    assert before.exit_code == 0, before
     return sources, before, during, after
 
 
@@ -152,7 +137,7 @@ def check_each_change():
         for fraction in FRACTIONS:
             sources, before, during, after = outcome(names, change, fraction)
             if during not in (before, after) and not is_refusal(during, sources):
-                wrong.append(f"change {at} to {names}, with exit code {during[0]}")
+                wrong.append(f"change {at} to {names}, with exit code {during.exit_code}")
     assert not wrong, f"{len(wrong)} runs answered for neither the old mail nor the new: {wrong}"
 
 
@@ -167,7 +152,8 @@ def check_moves():
     for step in [1, -1]:
         for fraction in [0, *FRACTIONS]:
             _, before, during, after = outcome("maildir", lambda top: mark_as_seen(top, step), fraction)
-            assert before == during == after, (step, fraction, during[0], during[1].count("\n"), during[2])
+            lines = during.output.count("\n")
+            assert before == during == after, (step, fraction, during.exit_code, lines, during.errors)
 
 
 check_large_mbox()

@@ -4,16 +4,16 @@ card for exactly the word that was written, unless it's reported as left out."""
 import base64
 import itertools
 
-from helpers import check_answers, message, word
+from helpers import check_answers, in_html, message, multipart, word
 
 numbers = itertools.count()
 
 
-def in_base64(data, width, line_end):
+def base64_lines(data, width, line_end):
     return wrapped(base64.b64encode(data).decode(), width * 4, line_end)
 
 
-def in_quoted_printable(data, width, line_end):
+def quoted_printable_lines(data, width, line_end):
     return wrapped("".join(f"={byte:02X}" for byte in data), width * 3, "=" + line_end)
 
 
@@ -21,19 +21,13 @@ def wrapped(text, width, line_end):
     return line_end.join(text[at : at + width] for at in range(0, len(text), width))
 
 
-ENCODINGS = {"base64": in_base64, "quoted-printable": in_quoted_printable}
+ENCODINGS = {"base64": base64_lines, "quoted-printable": quoted_printable_lines}
 PLAIN_LABELS = ["7bit", "7-bit", "8bit", "8-bit", "binary", ""]
 LABEL_STYLES = [" {}", "{}", " {} ", "\t{}\t", "\n {}", " {};", " {}; a=b", " {} (text)", " (a (b)) {}", ' "{}"']
 
 
 def labeled(label):
     return f"Content-Transfer-Encoding:{label}\n"
-
-
-def multipart(subtype, parts, headers=""):
-    boundary = f"--{subtype}".encode()
-    body = b"".join(boundary + b"\n" + part + b"\n" for part in parts) + boundary + b"--\n"
-    return message(body, f"multipart/{subtype}; boundary={subtype}", headers)
 
 
 def whole_messages():
@@ -107,10 +101,10 @@ def messages_cut_after_their_text():
 
 def unfinished_html():
     for opening, count in itertools.product(["<a ", '<a b="', "</a ", "<!--", "<!x", "<?"], [1, 5000]):
-        yield message(f"<p>Mo {word(next(numbers))}.</p>{opening * count}", "text/html"), None
+        yield in_html(f"<p>Mo {word(next(numbers))}.</p>{opening * count}"), None
     for ending in ["", "<", "<3", " &", " R&B", "<style>p {"]:
         written = word(next(numbers))
-        yield message(f"<p>Mo {written}. {ending}", "text/html"), {written}
+        yield in_html(f"<p>Mo {written}. {ending}"), {written}
 
 
 check_answers(

@@ -3,13 +3,10 @@
 carry them. Every command has to print exactly what it does without them."""
 import base64
 import itertools
-import tempfile
-from pathlib import Path
 
-from helpers import message, run, word
+from helpers import every_command, folder_of, in_html, in_utf_16, message, multipart, run, word
 
 MARKS = "\u061c\u200e\u200f\u202a\u202b\u202c\u202d\u202e\u2066\u2067\u2068\u2069"
-COMMANDS = [["list"], ["read"], ["lookup", "ri oko"], ["cards"], ["cards", "--csv"], ["questions"], ["letters"]]
 
 # Each "@" becomes a word that no other letter has, so that a change to any one letter shows.
 PLAIN = "Ó rí @.\r\nMo ri oko ati\r\nile.\r\n\r\nSam wrote:\r\n> Ó rà @.\r\nO de?\r\n"
@@ -21,22 +18,12 @@ def encoded_word(text):
     return f"=?utf-8?b?{base64.b64encode(text.encode()).decode()}?="
 
 
-def in_utf_16(text):
-    body = base64.encodebytes(text.encode("utf-16"))
-    return message(body, "text/plain; charset=utf-16", "Content-Transfer-Encoding: base64\n")
-
-
-def in_html(text):
-    return message(text, "text/html")
-
-
 def in_entities(text):
     return in_html(text.translate({ord(mark): f"&#{ord(mark)};" for mark in MARKS} | {0x200E: "&lrm;"}))
 
 
 def with_html_twin(text):
-    parts = [message(text), in_html("<p>Ó rí oko. Mo ri oko.")]
-    return message(b"".join(b"--b\n" + part + b"\n" for part in parts) + b"--b--\n", "multipart/alternative; boundary=b")
+    return multipart("alternative", [message(text), in_html("<p>Ó rí oko. Mo ri oko.")])
 
 
 def in_headers(text):
@@ -76,35 +63,23 @@ def letters():
             yield send(text), send(text[:at] + next(marks) + text[at:])
 
 
-def folder_of(messages):
-    folder = tempfile.mkdtemp(dir=".")
-    for at, raw in enumerate(messages):
-        Path(folder, f"{at:06}.eml").write_bytes(raw)
-    return folder
-
-
-def printed(*arguments):
-    done = run(*arguments)
-    return done.returncode, done.stdout, done.stderr
-
-
 clean, marked = map(folder_of, zip(*letters()))
 wrong = []
-for command in COMMANDS:
-    expected = printed(*command, clean)
-    assert expected[0] == 0 and len(expected[1].splitlines()) > 5, expected
-    if printed(*command, marked) != expected:
+for command in every_command("ri oko"):
+    expected = run(*command, clean)
+    assert expected.exit_code == 0 and len(expected.output.splitlines()) > 5, expected
+    if run(*command, marked) != expected:
         wrong.append(command)
 
-if printed("list", clean, marked) != printed("list", clean):
+if run("list", clean, marked) != run("list", clean):
     wrong.append("a copy with marks is counted again")
 
 small = folder_of([in_headers("Màmá")])
 for phrase, mark in itertools.product(["ri ọ̀kọ̀ n’ile", " "], MARKS):
-    if printed("lookup", mark.join(["", *phrase, ""]), small) != printed("lookup", phrase, small):
+    if run("lookup", mark.join(["", *phrase, ""]), small) != run("lookup", phrase, small):
         wrong.append(f"lookup with {mark!a}")
 
-if printed("list", "--from", f"ma{MARKS}ma", "--subject", f"{MARKS}mama", small) != printed("list", small):
+if run("list", "--from", f"ma{MARKS}ma", "--subject", f"{MARKS}mama", small) != run("list", small):
     wrong.append("a filter")
 
 assert not wrong, f"direction marks changed {len(wrong)} runs: {wrong}"

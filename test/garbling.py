@@ -1,11 +1,10 @@
 #!/usr/bin/env python3
 """Has Python's own codecs garble each marked letter, and sends it in each way that mail can carry it.
 The message has to be reported, unless the garbling is quoted. Other text has to be read as it is."""
-import base64
 import itertools
 import unicodedata
 
-from helpers import check_answers, message, word
+from helpers import check_answers, in_html, in_utf_16, message, word
 
 TONES = "\u0300\u0301\u0302\u0303\u0304\u030c"
 UNDERDOTS = "\u0323\u0329\u0327\u0326\u0328\u0331"
@@ -28,20 +27,8 @@ def as_windows_1252(text):
     return "".join(bytes([byte]).decode("cp1252", "ignore") or chr(byte) for byte in text.encode())
 
 
-def in_base64(data, content_type):
-    return message(base64.encodebytes(data), content_type, "Content-Transfer-Encoding: base64\n")
-
-
-def plain(text):
-    return message(text)
-
-
-def in_html(text):
-    return message(text.replace("\n", "<br>").encode("ascii", "xmlcharrefreplace"), "text/html")
-
-
-def in_utf_16(text):
-    return in_base64(text.encode("utf-16"), "text/plain; charset=utf-16")
+def in_ascii_html(text):
+    return in_html(text.replace("\n", "<br>").encode("ascii", "xmlcharrefreplace"))
 
 
 def flowed(text):
@@ -52,7 +39,7 @@ def every_letter():
     for letter, case, form in itertools.product(MARKED, [str.lower, str.upper], ["NFC", "NFD"]):
         typed = unicodedata.normalize(form, case(letter))
         for garble in [as_latin_1, as_windows_1252]:
-            yield plain(f"Mo {word(next(numbers))}. Mo b{garble(typed)}ba."), None
+            yield message(f"Mo {word(next(numbers))}. Mo b{garble(typed)}ba."), None
 
         # One byte of Latin-1 stops the rest from being read as UTF-8.
         for label in ["iso-8859-1", "windows-1252"]:
@@ -61,7 +48,7 @@ def every_letter():
 
 def every_carrier():
     """The second half of a garbled "à" is a no-break space, and that of "í" is invisible."""
-    for letter, send in itertools.product(EVERYDAY, [plain, in_html, in_utf_16, flowed]):
+    for letter, send in itertools.product(EVERYDAY, [message, in_ascii_html, in_utf_16, flowed]):
         garbled = as_windows_1252(letter)
         for ending in ["ba.", " ni.", "", "\n", "\nMo de."]:
             yield send(f"Mo {word(next(numbers))}. Mo b{garbled}{ending}"), None
@@ -72,7 +59,7 @@ def every_carrier():
 
 def bytes_that_windows_1252_lacks():
     for letter in "ọÁÍ":
-        yield plain(f"Mo {word(next(numbers))}. Mo b{letter.encode().decode('cp1252', 'replace')}ba."), None
+        yield message(f"Mo {word(next(numbers))}. Mo b{letter.encode().decode('cp1252', 'replace')}ba."), None
 
 
 def true_latin_1():
@@ -89,7 +76,7 @@ def true_latin_1():
 def other_garbling():
     for other in "’©üçñ😊":
         written = word(next(numbers))
-        yield plain(f"Mo {written}. The sign is {as_windows_1252(other)} I think."), {written}
+        yield message(f"Mo {written}. The sign is {as_windows_1252(other)} I think."), {written}
 
 
 check_answers(

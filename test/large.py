@@ -4,15 +4,15 @@ and checks what it prints against what was sent. An argument sets the number of 
 import csv
 import io
 import mailbox
-import os
 import random
 import re
-import subprocess
 import sys
-import time
 import unicodedata
 from email.message import EmailMessage
 
+from helpers import bare, output_of
+
+MAIL = "large.mbox"
 MESSAGES = int(sys.argv[1]) if len(sys.argv) > 1 else 2000
 rng = random.Random(1)
 
@@ -24,10 +24,6 @@ def made_up_word():
         + rng.choice(["", "\u0300", "\u0301"])
         for _ in range(rng.randint(1, 3))
     )
-
-
-def bare(text):
-    return "".join(char for char in unicodedata.normalize("NFD", text) if not unicodedata.combining(char))
 
 
 def has_tone(text):
@@ -59,13 +55,6 @@ def write_mail(path):
     return sent
 
 
-def run(*arguments):
-    start = time.monotonic()
-    done = subprocess.run([os.environ["PROGRAM"], *arguments, "large.mbox"], stdout=subprocess.PIPE, check=True)
-    print(f"{arguments[0]}: {time.monotonic() - start:.1f} s, {len(done.stdout):,} bytes")
-    return done.stdout.decode()
-
-
 def check_suggestions(output, sent):
     found = re.findall(r"^    (\d+)\. (\S+)  \(.*\n       (.*) \[message (\d+)\]$", output, re.MULTILINE)
     assert found and len(found) == output.count("  (seen ")
@@ -89,25 +78,25 @@ def check_cards(output, sent):
         assert sentence[:-1].split()[prompt[: prompt.index("[")].count(" ")] == answer != bare(answer)
 
 
-sent = write_mail("large.mbox")
-assert len(run("list").splitlines()) == MESSAGES + 1
-check_suggestions(run("lookup", "ba ko lo"), sent)
-check_suggestions(run("read"), sent)
-check_suggestions(run("questions"), sent)
-check_cards(run("cards", "--csv"), sent)
+sent = write_mail(MAIL)
+assert len(output_of("list", MAIL).splitlines()) == MESSAGES + 1
+check_suggestions(output_of("lookup", "ba ko lo", MAIL), sent)
+check_suggestions(output_of("read", MAIL), sent)
+check_suggestions(output_of("questions", MAIL), sent)
+check_cards(output_of("cards", "--csv", MAIL), sent)
 
 # Once their writer is trusted, just the sentences with no tone are unmarked.
 trust = ["--trust", "mama"]
 toneless = {number: [each for each in sent[number] if not has_tone(each)] for number in sent}
-counts = [row.split()[1:3] for row in run("list", *trust).splitlines()[1:]]
+counts = [row.split()[1:3] for row in output_of("list", *trust, MAIL).splitlines()[1:]]
 assert counts == [[str(10 - len(each)), str(len(each))] for each in toneless.values()]
-check_suggestions(run("lookup", "ba ko lo", *trust), sent)
-readings, questions = run("read", *trust), run("questions", *trust)
+check_suggestions(output_of("lookup", "ba ko lo", *trust, MAIL), sent)
+readings, questions = output_of("read", *trust, MAIL), output_of("questions", *trust, MAIL)
 check_suggestions(readings, sent)
 check_suggestions(questions, sent)
 unmarked = {f"{each} [message {number}]" for number in sent for each in toneless[number]}
 assert set(re.findall(r"^\S.*", readings, re.MULTILINE)) == unmarked
 assert set(re.findall(r"^  (\S.*\])$", questions, re.MULTILINE)) <= unmarked
-drafted = re.findall(r"^> (.*)", run("letters", *trust), re.MULTILINE)
+drafted = re.findall(r"^> (.*)", output_of("letters", *trust, MAIL), re.MULTILINE)
 assert len(drafted) == 10 and not any(map(has_tone, drafted))
-check_cards(run("cards", "--csv", *trust), sent)
+check_cards(output_of("cards", "--csv", *trust, MAIL), sent)

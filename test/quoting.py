@@ -4,7 +4,7 @@ a card for every word of the family's, and none for the learner's."""
 import html
 import itertools
 
-from helpers import check_answers, message, word
+from helpers import check_answers, in_html, message, word
 
 # The family wrote {first} and {last}, and the learner wrote {attempt}.
 REPLIES = [
@@ -40,7 +40,7 @@ def formats(text):
         ("<pre>", "\n", "</pre>"),
         ('<div style="white-space: pre-wrap"><div></div>', "\n", "</div>"),
     ]:
-        yield message(opening + html.escape(text).replace("\n", line_break) + closing, "text/html")
+        yield in_html(opening + html.escape(text).replace("\n", line_break) + closing)
 
 
 cases = []
@@ -60,6 +60,6 @@ STRIKES = [
 ]
 for strike, space in itertools.product(STRIKES, ["", " "]):
     attempt, correction = word(len(cases) * 3), word(len(cases) * 3 + 1)
-    cases.append((message(f"<p>Mo {strike.format(attempt)}{space}{correction}.", "text/html"), {correction}))
+    cases.append((in_html(f"<p>Mo {strike.format(attempt)}{space}{correction}."), {correction}))
 
 check_answers(cases)

@@ -4,25 +4,15 @@ another, when it has only copies."""
 import re
 from pathlib import Path
 
-from helpers import message, run
+from helpers import in_html, mbox, message, run, write
 
 LETTERS = [
     message("Ó rí ọkọ̀.\n"),
     message("From Grandma, a proverb. Ó rí ọkọ́.\n"),
     message("Ó rí òkò.\n\nFrom 10:30 we are at home.\nÓ rí ọkọ̀ náà.\n\n\n"),
-    message("<p>Ó rí okó.</p>\n", "text/html"),
+    in_html("<p>Ó rí okó.</p>\n"),
     message("Mo ri oko.\n", "text/plain; format=flowed"),
 ]
-
-
-def mbox(letters):
-    return b"".join(b"From mama Sat Mar 14 09:00:00 2026\n" + each + b"\n" for each in letters)
-
-
-def write(path, data):
-    Path(path).parent.mkdir(parents=True, exist_ok=True)
-    Path(path).write_bytes(data)
-
 
 escaped = mbox(re.sub(rb"(?m)^From ", b">From ", each) for each in LETTERS)
 MBOXES = {
@@ -46,10 +36,10 @@ SOURCES = [*MBOXES, "link/../linked.mbox", "trimmed", "maildir"]
 
 wrong = []
 for command, sign in [("list", "  5       0         1"), ("read", "1. ọkọ̀  (seen 2 times")]:
-    expected = run(command, "folder").stdout
+    expected = run(command, "folder").output
     assert sign in expected, expected
     for sources in [[each] for each in SOURCES] + [["folder", each] for each in SOURCES]:
-        done = run(command, *sources)
-        if (done.returncode, done.stdout) != (0, expected):
+        result = run(command, *sources)
+        if (result.exit_code, result.output) != (0, expected):
             wrong.append([command, *sources])
 assert not wrong, f"{len(wrong)} runs differ from those on the folder: {wrong}"
