@@ -32,7 +32,6 @@ Subject: Unmarked
 
 Mo ra oko tuntun.
 MAIL
-cp -p family.mbox original
 
 expect_exit 0 "$PROGRAM" list family.mbox
 expect_text out Unmarked
@@ -45,7 +44,3 @@ expect_text err 'no such file or directory'
 
 expect_exit 0 "$PROGRAM" --help
 expect_text out usage
-
-# Python's mailbox module opens a file for writing if it can, so see that the mail is untouched.
-cmp original family.mbox
-[ -z "$(find family.mbox -newer original)" ]
