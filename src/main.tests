@@ -12,7 +12,7 @@ fn refuses(reason: Str) -> CommandResult {
 
 test "list numbers the messages through all of the sources" with scenarios {
   with_tool(() => {
-    expect run_command("list testdata/family.mbox testdata/maildir") == prints("""
+    expect run_command("list testdata/family.mbox testdata/sources/maildir") == prints("""
       No.  Marked  Unmarked  Date        From                       Subject
         1       5         0  2026-03-14  Màmá <mama@example.org>    Ìròyìn ilé
         2       4         0  2026-04-02  Bàbá <baba@example.org>    Oko
@@ -25,7 +25,7 @@ test "list numbers the messages through all of the sources" with scenarios {
 
 test "unreadable messages are reported, and the rest are used" with scenarios {
   with_tool(() => {
-    ran = run_command("list testdata/damaged.mbox")
+    ran = run_command("list testdata/damaged/kinds.mbox")
     expect ran.exit_code == 1 and ran.stdout.lines().size == 2 and ran.stderr.lines().size == 4
     expect ran.stderr.contains("message 3 was left out, because its base64 is damaged")
   })
@@ -34,8 +34,8 @@ test "unreadable messages are reported, and the rest are used" with scenarios {
 test "a source that isn't mail stops the run" with scenarios {
   command = each("list", "cards")
   with_tool(() => {
-    expect run_command("{command} testdata/family.mbox testdata/notes.txt")
-      == refuses("testdata/notes.txt: it isn't an mbox file or a message")
+    expect run_command("{command} testdata/family.mbox testdata/sources/notes.txt")
+      == refuses("testdata/sources/notes.txt: it isn't an mbox file or a message")
   })
 }
 
@@ -46,7 +46,7 @@ test "options select messages, which keep their numbers" with scenarios {
         No.  Marked  Unmarked  Date        From                     Subject
           2       4         0  2026-04-02  Bàbá <baba@example.org>  Oko
         """)
-    expect run_command("list testdata/damaged.mbox --pick 5").exit_code == 0
+    expect run_command("list testdata/damaged/kinds.mbox --pick 5").exit_code == 0
   })
 }
 
@@ -90,7 +90,7 @@ test "a message that isn't selected gives no spellings" with scenarios {
 
 test "read goes through the unmarked sentences" with scenarios {
   with_tool(() => {
-    read = "read testdata/family.mbox testdata/maildir"
+    read = "read testdata/family.mbox testdata/sources/maildir"
     expect run_command(read).stdout.lines().filter(line => line.size > 0 and line[0] != ' ') == [
       "Baba ti ra oko tuntun. [message 3]",
       "A maa lo si oko ni ola. [message 3]",
@@ -179,7 +179,7 @@ test "no command prints anything from a message that isn't selected" with scenar
 test "no command prints the mail's control characters" with scenarios {
   command = each("list", "read", "lookup baba", "cards", "cards --csv", "questions", "letters")
   with_tool(() => {
-    printed = run_command("{command} testdata/hostile.mbox").stdout
+    printed = run_command("{command} testdata/control-characters/hostile.mbox").stdout
     expect printed.contains("\u{fffd}")
     expect not printed.contains("\u{1b}") and not printed.contains("\u{202e}")
   })
@@ -195,7 +195,7 @@ test "a reader that gives no answer stops the run" with scenarios {
 
 test "direction marks don't spoil an answer, a sentence's end or a sender" with scenarios {
   with_tool(() => {
-    expect run_command("cards testdata/direction-in-body.eml") == prints("""
+    expect run_command("cards testdata/control-characters/direction-in-body.eml") == prints("""
       Put the marks on each word in brackets.
 
         1. [Baba] ra oko tuntun.
@@ -210,7 +210,7 @@ test "direction marks don't spoil an answer, a sentence's end or a sender" with 
            Bàbá ra ọkọ̀ tuntun.
            message 1, from mama@example.org
       """)
-    expect run_command("list testdata/direction-in-sender.eml") == prints("""
+    expect run_command("list testdata/control-characters/direction-in-sender.eml") == prints("""
       No.  Marked  Unmarked  Date  From                     Subject
         1       1         1  -     Mama <mama@example.org>  News
       """)
@@ -219,7 +219,7 @@ test "direction marks don't spoil an answer, a sentence's end or a sender" with 
 
 test "a message in an unknown transfer encoding is reported and left out" with scenarios {
   with_tool(() => {
-    ran = run_command("list testdata/transfer-labels")
+    ran = run_command("list testdata/decoding/transfer-labels")
     expect ran.exit_code == 1
     expect ran.stderr
       == "tonemarks: message 1 was left out, because its transfer encoding, 'quoted_printable', "
@@ -234,7 +234,7 @@ test "a message in an unknown transfer encoding is reported and left out" with s
 
 test "a hurried sentence in a marked letter is asked about" with scenarios {
   with_tool(() => {
-    expect run_command("questions testdata/hurried") == prints("""
+    expect run_command("questions testdata/partly-marked/hurried") == prints("""
       1. Ask mama@example.org about "Mo" (in doubt in 2 places)
         Mo lo si oja pelu ọmọ. [message 1]
         How is it marked, and what does it mean?
@@ -256,7 +256,7 @@ test "a hurried sentence in a marked letter is asked about" with scenarios {
 
 test "a sentence with underdots alone gives no card" with scenarios {
   with_tool(() => {
-    expect run_command("cards testdata/underdots-alone.eml") == prints("""
+    expect run_command("cards testdata/partly-marked/underdots-alone.eml") == prints("""
       Put the marks on each word in brackets.
 
         1. [Mama] ti de ni ana.
@@ -292,7 +292,7 @@ test "a sentence with underdots alone gives no card" with scenarios {
 
 test "a tone on a later name doesn't make spellings of the other words" with scenarios {
   with_tool(() => {
-    expect run_command("lookup ọkọ testdata/tone-on-a-name.eml") == prints("""
+    expect run_command("lookup ọkọ testdata/partly-marked/tone-on-a-name.eml") == prints("""
         ọkọ
           1. ọkọ̀  (seen 1 time)
              Bàbá ra ọkọ̀ tuntun ní àná. [message 1]
@@ -302,7 +302,7 @@ test "a tone on a later name doesn't make spellings of the other words" with sce
 
 test "each way of typing an underdot is one spelling, shown as it was written" with scenarios {
   with_tool(() => {
-    expect run_command("lookup ṣe testdata/underdots-of-each-kind.eml") == prints("""
+    expect run_command("lookup ṣe testdata/underdots/kinds.eml") == prints("""
         ṣe
           1. Şé  (seen 4 times)
              Şé o ti dé? [message 1]
@@ -314,7 +314,7 @@ test "each way of typing an underdot is one spelling, shown as it was written" w
 
 test "two ways of typing an underdot don't cancel each other's cards" with scenarios {
   with_tool(() => {
-    expect run_command("cards testdata/ogonek") == prints("""
+    expect run_command("cards testdata/underdots/ogonek") == prints("""
       Put the marks on each word in brackets.
 
         1. Mo [ri] omo naa.
@@ -743,14 +743,17 @@ test "an answer that ends in an emoji settles its sentence" with scenarios {
 test "a word whose tone was typed after its vowel is no spelling, and gives no card"
     with scenarios {
   with_tool(() => {
-    expect run_command("lookup \"oko ale n'ile\" testdata/late-tones.mbox") == prints("""
-        oko: no spelling in the marked mail
-        ale: no spelling in the marked mail
-        n'ile
-          1. n`ílé  (seen 1 time)
-             Bàbá wà n`ílé. [message 2]
-      """)
-    rows = run_command("cards --csv testdata/late-tones.mbox").stdout.lines().map(row => copy row)
+    expect run_command("lookup \"oko ale n'ile\" testdata/skipped-words/late-tones.mbox")
+      == prints("""
+          oko: no spelling in the marked mail
+          ale: no spelling in the marked mail
+          n'ile
+            1. n`ílé  (seen 1 time)
+               Bàbá wà n`ílé. [message 2]
+        """)
+    rows = run_command("cards --csv testdata/skipped-words/late-tones.mbox").stdout
+      .lines()
+      .map(row => copy row)
     expect rows.filter_map(row => row.split('"').get(3)).sorted()
       == ["Bàbá", "n`ílé", "ní", "wà", "Ìbàdàn"]
   })
@@ -791,10 +794,10 @@ test "text that was sent garbled is reported, but a quote of it or true Latin-1 
 
 test "no command answers from a source that has changed" with scenarios {
   command = each("list", "read", "lookup oko", "cards", "questions", "letters")
-  source = each("testdata/family.mbox", "testdata/damaged.mbox", "testdata/maildir")
+  source = each("testdata/family.mbox", "testdata/damaged/kinds.mbox", "testdata/sources/maildir")
   MailReader.stamp.answer_next(each(:ok("another stamp"), :failed(CantOpen { reason: "gone" })))
   with_tool(() => {
-    expect run_command("{command} {source} testdata/latin-1.eml")
+    expect run_command("{command} {source} testdata/decoding/latin-1.eml")
       == refuses("{source}: it changed while it was read, so try again")
   })
 }

@@ -121,20 +121,21 @@ fn bodies(source: grants.Readable) -> List<Text> {
 }
 
 test "a reply has its own words once, in plain text or in HTML" {
-  expect bodies(grants.readable("testdata/replies.mbox")) == ["Ọkọ̀ ni.", "Rárá, ọmọ mi. Ọkọ̀ ni."]
+  expect bodies(grants.readable("testdata/quoting/plain-and-html.mbox"))
+    == ["Ọkọ̀ ni.", "Rárá, ọmọ mi. Ọkọ̀ ni."]
 }
 
 test "a flowed line doesn't run on into a quote, or leave a word in pieces" {
-  expect bodies(grants.readable("testdata/flowed.mbox")) == ["Rárá Ó dé.", "Bàbá dé."]
+  expect bodies(grants.readable("testdata/quoting/flowed.mbox")) == ["Rárá Ó dé.", "Bàbá dé."]
 }
 
 test "the learner's attempt is left out, however a mailer quotes it" {
-  expect bodies(grants.readable("testdata/mailers.mbox")) == List<Text>.filled(7, "Rárá o.")
+  expect bodies(grants.readable("testdata/quoting/mailers.mbox")) == List<Text>.filled(7, "Rárá o.")
 }
 
 test "an mbox file gives its letters as they were written, and a copy of it adds none" {
-  expect bodies(grants.readable("testdata/envelopes.mbox"))
+  expect bodies(grants.readable("testdata/sources/envelopes.mbox"))
     == ["From Grandma: Bàbá dé.", "Ó dé. From Grandma: Bàbá dé."]
-  expect opened(grants.readable("testdata/envelopes-from-windows.mbox"))
-    == opened(grants.readable("testdata/envelopes.mbox"))
+  expect opened(grants.readable("testdata/sources/envelopes-from-windows.mbox"))
+    == opened(grants.readable("testdata/sources/envelopes.mbox"))
 }
