@@ -614,16 +614,24 @@ test "every command has --trust in its help, and a text that matches nobody chan
   })
 }
 
-test "a trusted sentence with no tone gives no spelling or card, and settles nothing"
-    with scenarios {
+test "list counts a sentence with no tone as unmarked, even if it's trusted" with scenarios {
   with_tool(() => {
-    mail = "testdata/trust/toneless.mbox --trust mama"
-    expect run_command("list {mail}") == prints("""
+    expect run_command("list --trust mama testdata/trust/toneless.mbox") == prints("""
       No.  Marked  Unmarked  Date  From                    Subject
         1       0         1  -     tunde@example.org       Fish
         2       0         2  -     Màmá <iya@example.org>  Re: Tone marks
       """)
-    expect run_command("read {mail}") == prints("""
+    expect run_command("list --trust mama testdata/trust/mixed.mbox") == prints("""
+      No.  Marked  Unmarked  Date  From                    Subject
+        1       1         2  -     Màmá <iya@example.org>  News
+      """)
+  })
+}
+
+test "a trusted answer with no tone settles nothing, and is itself read as unmarked"
+    with scenarios {
+  with_tool(() => {
+    expect run_command("read --trust mama testdata/trust/toneless.mbox") == prints("""
       Mo ra eja. [message 1]
         Mo: no spelling in the marked mail
         ra: no spelling in the marked mail
@@ -639,44 +647,10 @@ test "a trusted sentence with no tone gives no spelling or card, and settles not
         ra: no spelling in the marked mail
         ata: no spelling in the marked mail
       """)
-    expect run_command("lookup ata {mail}") == prints("  ata: no spelling in the marked mail")
-    expect run_command("cards {mail}")
-      == prints("There are no marked sentences to make cards from.")
-    expect run_command("questions {mail} --from mama")
-      == run_command("questions testdata/trust/toneless.mbox --from mama")
-    expect run_command("letters {mail}") == prints("""
-      To: Màmá <iya@example.org>
-      Subject: Tone marks
-
-      Please type each of these again, with all of its marks.
-
-      > Mo ra ata.
-      """)
   })
 }
 
-test "a trusted sentence with no tone is counted as unmarked, and asked about" with scenarios {
-  with_tool(() => {
-    mail = "testdata/trust/mixed.mbox --trust mama"
-    expect run_command("list {mail}") == prints("""
-      No.  Marked  Unmarked  Date  From                    Subject
-        1       1         2  -     Màmá <iya@example.org>  News
-      """)
-    expect run_command("questions {mail}").stdout
-      .contains("about \"oko\"\n  Baba ti ra oko tuntun. [message 1]\n")
-    expect run_command("letters {mail}") == prints("""
-      To: Màmá <iya@example.org>
-      Subject: Tone marks
-
-      Please type each of these again, with all of its marks.
-
-      > Baba ti ra oko tuntun.
-      > Mo ra ẹja.
-      """)
-  })
-}
-
-test "a trusted sentence with no tone is read, and a reply settles it" with scenarios {
+test "a trusted writer's reply settles her own unmarked sentence" with scenarios {
   with_tool(() => {
     expect run_command("read --trust mama testdata/trust/own-answer.mbox") == prints("""
       Mo ri oko naa. [message 1]
@@ -688,6 +662,51 @@ test "a trusted sentence with no tone is read, and a reply settles it" with scen
         oko
           1. ọkọ̀  (seen 1 time)
              Mo rí ọkọ̀ náà. [message 2]
+      """)
+  })
+}
+
+test "lookup takes no spelling from a trusted sentence with no tone" with scenarios {
+  with_tool(() => {
+    expect run_command("lookup ata --trust mama testdata/trust/toneless.mbox")
+      == prints("  ata: no spelling in the marked mail")
+  })
+}
+
+test "there's no card from a trusted sentence with no tone" with scenarios {
+  with_tool(() => {
+    expect run_command("cards --trust mama testdata/trust/toneless.mbox")
+      == prints("There are no marked sentences to make cards from.")
+  })
+}
+
+test "trust doesn't change the questions about a sentence with no tone" with scenarios {
+  with_tool(() => {
+    expect run_command("questions --trust mama testdata/trust/toneless.mbox --from mama")
+      == run_command("questions testdata/trust/toneless.mbox --from mama")
+    expect run_command("questions --trust mama testdata/trust/mixed.mbox").stdout
+      .contains("about \"oko\"\n  Baba ti ra oko tuntun. [message 1]\n")
+  })
+}
+
+test "letters asks a trusted writer for her sentences that have no tone" with scenarios {
+  with_tool(() => {
+    expect run_command("letters --trust mama testdata/trust/toneless.mbox") == prints("""
+      To: Màmá <iya@example.org>
+      Subject: Tone marks
+
+      Please type each of these again, with all of its marks.
+
+      > Mo ra ata.
+      """)
+    expect run_command("letters --trust mama testdata/trust/mixed.mbox") == prints("""
+      To: Màmá <iya@example.org>
+      Subject: Tone marks
+
+      Please type each of these again, with all of its marks.
+
+      > Baba ti ra oko tuntun.
+      > Mo ra ẹja.
       """)
   })
 }
