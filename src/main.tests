@@ -2,25 +2,12 @@
 import server/scenarios { CommandResult, run_command }
 import ./mail_reader { CantOpen }
 
-fn with_tool(scene: fn()) { scenarios.run(main, autostart: false, scene) }
+pub fn with_tool(scene: fn()) { scenarios.run(main, autostart: false, scene) }
 
-fn prints(text: Str) -> CommandResult { CommandResult { stdout: "{text}\n" } }
+pub fn prints(text: Str) -> CommandResult { CommandResult { stdout: "{text}\n" } }
 
-fn refuses(reason: Str) -> CommandResult {
+pub fn refuses(reason: Str) -> CommandResult {
   CommandResult { exit_code: 2, stderr: "tonemarks: {reason}\n" }
-}
-
-test "list numbers the messages through all of the sources" with scenarios {
-  with_tool(() => {
-    expect run_command("list testdata/family.mbox testdata/sources/maildir") == prints("""
-      No.  Marked  Unmarked  Date        From                       Subject
-        1       5         0  2026-03-14  Màmá <mama@example.org>    Ìròyìn ilé
-        2       4         0  2026-04-02  Bàbá <baba@example.org>    Oko
-        3       0         3  2026-05-09  Tunde <tunde@example.org>  Weekend
-        4       0         1  -           mama@example.org           First
-        5       0         1  -           mama@example.org           Second
-      """)
-  })
 }
 
 test "unreadable messages are reported, and the rest are used" with scenarios {
@@ -59,53 +46,10 @@ test "a selection that can't be met is refused" with scenarios {
   })
 }
 
-test "lookup ranks spellings, and shows a sentence for each" with scenarios {
-  with_tool(() => {
-    expect run_command("lookup 'fi oko yen' testdata/family.mbox") == prints("""
-        fi
-          1. fi  (seen 1 time, 1 before oko)
-             Mo fi ọkọ́ ṣiṣẹ́ títí di alẹ́. [message 2]
-        oko
-          1. ọkọ́  (seen 1 time, 1 after fi)
-             Mo fi ọkọ́ ṣiṣẹ́ títí di alẹ́. [message 2]
-          2. ọkọ̀  (seen 2 times)
-             Bàbá ra ọkọ̀ tuntun ní Ìbàdàn. [message 1]
-          3. oko  (seen 2 times)
-             Ó máa wa ọkọ̀ náà lọ sí oko ní ọ̀la. [message 1]
-          4. Ọkọ  (seen 1 time)
-             Ọkọ Bísí ti dé láti Èkó. [message 1]
-        yen: no spelling in the marked mail
-      """)
-    expect run_command("lookup ... testdata/family.mbox")
-      == refuses("the phrase has no words in it")
-  })
-}
-
 test "a message that isn't selected gives no spellings" with scenarios {
   with_tool(() => {
     expect run_command("lookup owo testdata/family.mbox --from mama")
       == prints("  owo: no spelling in the marked mail")
-  })
-}
-
-test "read goes through the unmarked sentences" with scenarios {
-  with_tool(() => {
-    read = "read testdata/family.mbox testdata/sources/maildir"
-    expect run_command(read).stdout.lines().filter(line => line.size > 0 and line[0] != ' ') == [
-      "Baba ti ra oko tuntun. [message 3]",
-      "A maa lo si oko ni ola. [message 3]",
-      "Mu owo wa fun iyawo mi. [message 3]",
-      "Baba [message 4]",
-    ]
-    expect run_command("{read} --message 4") == prints("""
-      Baba [message 4]
-        Baba
-          1. Bàbá  (seen 2 times)
-             Bàbá ra ọkọ̀ tuntun ní Ìbàdàn. [message 1]
-      """)
-    expect run_command("{read} -m 1") == prints("There are no unmarked Yoruba sentences to read.")
-    expect run_command("{read} -m 3 --pick 1")
-      == refuses("message 3 isn't among those that were selected and readable")
   })
 }
 
@@ -290,28 +234,6 @@ test "a sentence with underdots alone gives no card" with scenarios {
   })
 }
 
-test "a tone on a later name doesn't make spellings of the other words" with scenarios {
-  with_tool(() => {
-    expect run_command("lookup ọkọ testdata/partly-marked/tone-on-a-name.eml") == prints("""
-        ọkọ
-          1. ọkọ̀  (seen 1 time)
-             Bàbá ra ọkọ̀ tuntun ní àná. [message 1]
-      """)
-  })
-}
-
-test "each way of typing an underdot is one spelling, shown as it was written" with scenarios {
-  with_tool(() => {
-    expect run_command("lookup ṣe testdata/underdots/kinds.eml") == prints("""
-        ṣe
-          1. Şé  (seen 4 times)
-             Şé o ti dé? [message 1]
-          2. şe  (seen 1 time)
-             Kí ni o şe ní àná? [message 1]
-      """)
-  })
-}
-
 test "two ways of typing an underdot don't cancel each other's cards" with scenarios {
   with_tool(() => {
     expect run_command("cards testdata/underdots/ogonek") == prints("""
@@ -332,69 +254,6 @@ test "two ways of typing an underdot don't cancel each other's cards" with scena
         3. náà
            Mo rí ǫmǫ náà.
            message 1, from mama@example.org
-      """)
-  })
-}
-
-test "read shows a sentence's settled words, from answers typed between the quotes" with scenarios {
-  with_tool(() => {
-    expect run_command("read testdata/answers/answered.mbox") == prints("""
-      Baba ti ra oko tuntun. [message 2]
-        Settled by Tunde <tunde@example.org>: Bàbá, ti, ra, ọkọ̀, tuntun
-          Bàbá ti ra ọkọ̀ tuntun! [message 3]
-
-      A maa lo si oko ni ola. [message 2]
-        Settled by Tunde <tunde@example.org>: A, máa, lọ, sí, oko, ní, ọ̀la
-          A máa lọ sí oko ní ọ̀la. [message 3]
-      """)
-  })
-}
-
-test "read leaves a word open while the answers disagree" with scenarios {
-  with_tool(() => {
-    expect run_command("read testdata/answers/disagreeing.mbox") == prints("""
-      Mo ri oko naa. [message 1]
-        Settled by mama@example.org: Mo, rí, náà
-          Mo rí ọkọ̀ náà. [message 2]
-        oko
-          1. ọkọ̀  (seen 1 time, 1 between ri and naa)
-             Mo rí ọkọ̀ náà. [message 2]
-          2. ọkọ́  (seen 1 time, 1 between ri and naa)
-             Mo rí ọkọ́ náà. [message 3]
-      """)
-  })
-}
-
-test "read credits each answer with its own words, in the mail's order" with scenarios {
-  with_tool(() => {
-    expect run_command("read --message 1 testdata/answers/own-writer.mbox") == prints("""
-      Mo ri oko naa. [message 1]
-        Settled by mama@example.org: Mo, rí, náà
-          Mo rí ọkọ̀ náà. [message 2]
-        Settled by TUNDE@example.org: ọkọ́
-          Mo ri ọkọ́ naa. [message 3]
-      """)
-  })
-}
-
-test "a sentence that drops a mark or has no tone settles nothing" with scenarios {
-  with_tool(() => {
-    expect run_command("read --message 1 testdata/answers/dropped-marks.mbox") == prints("""
-      Mo ri ọkọ. [message 1]
-        Mo
-          1. Mo  (seen 1 time, 1 before ri)
-             Mo rí òkò. [message 2]
-        ri
-          1. rí  (seen 1 time, 1 between mo and oko)
-             Mo rí òkò. [message 2]
-        ọkọ: no spelling in the marked mail
-
-      Mo ra eja. [message 1]
-        Mo
-          1. Mo  (seen 1 time)
-             Mo rí òkò. [message 2]
-        ra: no spelling in the marked mail
-        eja: no spelling in the marked mail
       """)
   })
 }
@@ -496,17 +355,6 @@ test "the README's round trip settles a sentence, and letters moves on" with sce
   })
 }
 
-test "list counts a trusted sender's short note as marked, and nobody else's" with scenarios {
-  with_tool(() => {
-    expect run_command("list --trust MAMA --trust nobody testdata/trust/counted.mbox") == prints("""
-      No.  Marked  Unmarked  Date  From                    Subject
-        1       1         0  -     Màmá <iya@example.org>  Home
-        2       0         1  -     baba@example.org        Gone
-        3       0         1  -     tunde@example.org       Hello
-      """)
-  })
-}
-
 test "a trusted sentence gives cards" with scenarios {
   with_tool(() => {
     expect run_command("cards --trust iya@ testdata/trust/question.mbox") == prints("""
@@ -523,33 +371,6 @@ test "a trusted sentence gives cards" with scenarios {
         2. jẹun
            Ṣé o ti jẹun?
            message 1, from Màmá <iya@example.org>
-      """)
-  })
-}
-
-test "a trusted sentence teaches its bare words, and isn't read as unmarked" with scenarios {
-  with_tool(() => {
-    expect run_command("read --trust mama testdata/trust/market.mbox") == prints("""
-      Mo ra ata. [message 2]
-        Mo
-          1. Mo  (seen 1 time)
-             Mo fẹ́ ra ata. [message 1]
-        ra
-          1. ra  (seen 1 time, 1 before ata)
-             Mo fẹ́ ra ata. [message 1]
-        ata
-          1. ata  (seen 1 time, 1 after ra)
-             Mo fẹ́ ra ata. [message 1]
-      """)
-  })
-}
-
-test "a trusted answer settles the whole sentence" with scenarios {
-  with_tool(() => {
-    expect run_command("read --trust mama testdata/trust/answer.mbox") == prints("""
-      Mo ti de. [message 1]
-        Settled by Màmá <iya@example.org>: Mo, ti, dé
-          Mo ti dé. [message 2]
       """)
   })
 }
@@ -614,65 +435,6 @@ test "every command has --trust in its help, and a text that matches nobody chan
   })
 }
 
-test "list counts a sentence with no tone as unmarked, even if it's trusted" with scenarios {
-  with_tool(() => {
-    expect run_command("list --trust mama testdata/trust/toneless.mbox") == prints("""
-      No.  Marked  Unmarked  Date  From                    Subject
-        1       0         1  -     tunde@example.org       Fish
-        2       0         2  -     Màmá <iya@example.org>  Re: Tone marks
-      """)
-    expect run_command("list --trust mama testdata/trust/mixed.mbox") == prints("""
-      No.  Marked  Unmarked  Date  From                    Subject
-        1       1         2  -     Màmá <iya@example.org>  News
-      """)
-  })
-}
-
-test "a trusted answer with no tone settles nothing, and is itself read as unmarked"
-    with scenarios {
-  with_tool(() => {
-    expect run_command("read --trust mama testdata/trust/toneless.mbox") == prints("""
-      Mo ra eja. [message 1]
-        Mo: no spelling in the marked mail
-        ra: no spelling in the marked mail
-        eja: no spelling in the marked mail
-
-      Mo ra ẹja. [message 2]
-        Mo: no spelling in the marked mail
-        ra: no spelling in the marked mail
-        ẹja: no spelling in the marked mail
-
-      Mo ra ata. [message 2]
-        Mo: no spelling in the marked mail
-        ra: no spelling in the marked mail
-        ata: no spelling in the marked mail
-      """)
-  })
-}
-
-test "a trusted writer's reply settles her own unmarked sentence" with scenarios {
-  with_tool(() => {
-    expect run_command("read --trust mama testdata/trust/own-answer.mbox") == prints("""
-      Mo ri oko naa. [message 1]
-        Settled by Màmá <iya@example.org>: Mo, rí, ọkọ̀, náà
-          Mo rí ọkọ̀ náà. [message 2]
-
-      Ra oko. [message 1]
-        Ra: no spelling in the marked mail
-        oko
-          1. ọkọ̀  (seen 1 time)
-             Mo rí ọkọ̀ náà. [message 2]
-      """)
-  })
-}
-
-test "lookup takes no spelling from a trusted sentence with no tone" with scenarios {
-  with_tool(() => {
-    expect run_command("lookup ata --trust mama testdata/trust/toneless.mbox")
-      == prints("  ata: no spelling in the marked mail")
-  })
-}
-
 test "there's no card from a trusted sentence with no tone" with scenarios {
   with_tool(() => {
     expect run_command("cards --trust mama testdata/trust/toneless.mbox")
@@ -711,24 +473,6 @@ test "letters asks a trusted writer for her sentences that have no tone" with sc
   })
 }
 
-test "a sentence ends with signs or no space after its stop, but not at a title or a comma"
-    with scenarios {
-  with_tool(() => {
-    expect run_command("list testdata/stops/kinds.mbox") == prints("""
-      No.  Marked  Unmarked  Date  From                    Subject
-        1       1         1  -     Màmá <iya@example.org>  Bold
-        2       1         1  -     Màmá <iya@example.org>  Stop
-        3       1         1  -     Màmá <iya@example.org>  Dots
-        4       1         1  -     Màmá <iya@example.org>  Emoji
-        5       0         1  -     Màmá <iya@example.org>  Title
-        6       0         1  -     Màmá <iya@example.org>  Address
-        7       0         1  -     Màmá <iya@example.org>  Comma
-      """)
-    expect run_command("lookup oko testdata/stops/kinds.mbox")
-      == prints("  oko: no spelling in the marked mail")
-  })
-}
-
 test "a sentence after an emoji is asked about" with scenarios {
   with_tool(() => {
     expect run_command("letters --trust mama testdata/stops/after-english.mbox") == prints("""
@@ -745,16 +489,6 @@ test "a sentence after an emoji is asked about" with scenarios {
       Please type each of these again, with all of its marks.
 
       > Mo ra oko ni oja.
-      """)
-  })
-}
-
-test "an answer that ends in an emoji settles its sentence" with scenarios {
-  with_tool(() => {
-    expect run_command("read testdata/stops/answer.mbox") == prints("""
-      Mo ri oko naa. [message 1]
-        Settled by tunde@example.org: Mo, rí, ọkọ̀, náà
-          Mo rí ọkọ̀ náà.🙏 [message 2]
       """)
   })
 }
@@ -845,29 +579,6 @@ test "a row of CSV has the day as its sender wrote it, or no day" with scenarios
   })
 }
 
-test "lookup finds a word that HTML or a flowed line broke, but none that's struck out or quoted"
-    with scenarios {
-  with_tool(() => {
-    expect run_command("lookup oko testdata/decoding/html-and-flowed") == prints("""
-        oko
-          1. ọkọ̀  (seen 1 time)
-             Bàbá ra ọkọ̀ tuntun. [message 1]
-          2. ọkọ́  (seen 1 time)
-             Mo rí ọkọ́ náà. [message 2]
-      """)
-  })
-}
-
-test "lookup takes no spelling from an HTML twin or an attachment" with scenarios {
-  with_tool(() => {
-    expect run_command("lookup oko testdata/decoding/nested-parts.eml") == prints("""
-        oko
-          1. ọkọ̀  (seen 1 time)
-             Mo rí ọkọ̀ náà. [message 1]
-      """)
-  })
-}
-
 test "lookup counts only the messages that match both the sender and the subject" with scenarios {
   with_tool(() => {
     mail = "testdata/selection/senders-and-subjects.mbox"
@@ -880,20 +591,6 @@ test "lookup counts only the messages that match both the sender and the subject
              Mo fi ọkọ́ ṣiṣẹ́. [message 1]
           2. ọkọ̀  (seen 2 times)
              Bàbá ra ọkọ̀ tuntun. [message 1]
-      """)
-  })
-}
-
-test "a late tone costs one word, and a lost letter or an interruption its whole token"
-    with scenarios {
-  with_tool(() => {
-    expect run_command("lookup 'ile eko oja iwe' testdata/skipped-words/hyphens.eml") == prints("""
-        ile
-          1. ilé  (seen 1 time)
-             Ó wà ní ilé-ẹkọ´ àti ọjà-?ba pẹ̀lú ìwé-à*gbà*do. [message 1]
-        eko: no spelling in the marked mail
-        oja: no spelling in the marked mail
-        iwe: no spelling in the marked mail
       """)
   })
 }
