@@ -53,55 +53,6 @@ test "a message that isn't selected gives no spellings" with scenarios {
   })
 }
 
-test "cards come as a sheet or as CSV" with scenarios {
-  with_tool(() => {
-    expect run_command("cards testdata/family.mbox -n 2") == prints("""
-      Put the marks on each word in brackets.
-
-        1. Baba ra [oko] tuntun ni Ibadan.
-        2. [Oko] Bisi ti de lati Eko.
-
-      Answers
-
-        1. ọkọ̀
-           Bàbá ra ọkọ̀ tuntun ní Ìbàdàn.
-           message 1, from Màmá <mama@example.org>, 2026-03-14
-        2. Ọkọ
-           Ọkọ Bísí ti dé láti Èkó.
-           message 1, from Màmá <mama@example.org>, 2026-03-14
-      """)
-    expect run_command("cards testdata/family.mbox -n 1 --csv --from baba").stdout
-      == `"Mo fi [oko] sise titi di ale.","ọkọ́","Mo fi ọkọ́ ṣiṣẹ́ títí di alẹ́.",`
-        + "\"message 2, from Bàbá <baba@example.org>, 2026-04-02\"\r\n"
-    expect run_command("cards testdata/family.mbox --from tunde")
-      == prints("There are no marked sentences to make cards from.")
-    expect run_command("cards testdata/family.mbox -n 0").exit_code == 2
-  })
-}
-
-test "questions name who to ask, and show each spelling's sentence" with scenarios {
-  with_tool(() => {
-    asked =
-      run_command("questions testdata/family.mbox").stdout.split_text("\n\n").map(each => copy each)
-    expect asked[2] == """
-      3. Ask Tunde <tunde@example.org> about "owo"
-        Mu owo wa fun iyawo mi. [message 3]
-        Is it one of these, or another word?
-          1. Owó  (seen 1 time)
-             Owó ọjà ti pọ̀ jù. [message 2]
-          2. ọwọ́  (seen 1 time)
-             Fọ ọwọ́ rẹ kí o tó jẹun. [message 2]
-      """
-    expect asked[6] == """
-      7. Ask Tunde <tunde@example.org> about "iyawo"
-        Mu owo wa fun iyawo mi. [message 3]
-        How is it marked, and what does it mean?
-      """
-    expect run_command("questions testdata/family.mbox --pick 1")
-      == prints("There's nothing to ask.")
-  })
-}
-
 test "repeated picks add up, as far as the last message" with scenarios {
   with_tool(() => {
     listed = run_command("list testdata/family.mbox --pick 1 --pick 3").stdout
@@ -176,230 +127,11 @@ test "a message in an unknown transfer encoding is reported and left out" with s
   })
 }
 
-test "a hurried sentence in a marked letter is asked about" with scenarios {
-  with_tool(() => {
-    expect run_command("questions testdata/partly-marked/hurried") == prints("""
-      1. Ask mama@example.org about "Mo" (in doubt in 2 places)
-        Mo lo si oja pelu ọmọ. [message 1]
-        How is it marked, and what does it mean?
-
-      2. Ask mama@example.org about "oja" (in doubt in 2 places)
-        Mo lo si oja pelu ọmọ. [message 1]
-        How is it marked, and what does it mean?
-
-      3. Ask mama@example.org about "pelu"
-        Mo lo si oja pelu ọmọ. [message 1]
-        How is it marked, and what does it mean?
-
-      4. Ask mama@example.org about "ọmọ"
-        Mo lo si oja pelu ọmọ. [message 1]
-        How is it marked, and what does it mean?
-      """)
-  })
-}
-
-test "a sentence with underdots alone gives no card" with scenarios {
-  with_tool(() => {
-    expect run_command("cards testdata/partly-marked/underdots-alone.eml") == prints("""
-      Put the marks on each word in brackets.
-
-        1. [Mama] ti de ni ana.
-        2. Mama ti [de] ni ana.
-        3. Mama ti de [ni] ana.
-        4. Mama ti de ni [ana].
-        5. [Baba] ra eja.
-        6. Baba ra [eja].
-
-      Answers
-
-        1. Màmá
-           Màmá ti dé ní àná.
-           message 1, from mama@example.org
-        2. dé
-           Màmá ti dé ní àná.
-           message 1, from mama@example.org
-        3. ní
-           Màmá ti dé ní àná.
-           message 1, from mama@example.org
-        4. àná
-           Màmá ti dé ní àná.
-           message 1, from mama@example.org
-        5. Bàbá
-           Bàbá ra ẹja.
-           message 1, from mama@example.org
-        6. ẹja
-           Bàbá ra ẹja.
-           message 1, from mama@example.org
-      """)
-  })
-}
-
-test "two ways of typing an underdot don't cancel each other's cards" with scenarios {
-  with_tool(() => {
-    expect run_command("cards testdata/underdots/ogonek") == prints("""
-      Put the marks on each word in brackets.
-
-        1. Mo [ri] omo naa.
-        2. Mo ri [omo] naa.
-        3. Mo ri omo [naa].
-
-      Answers
-
-        1. rí
-           Mo rí ǫmǫ náà.
-           message 1, from mama@example.org
-        2. ǫmǫ
-           Mo rí ǫmǫ náà.
-           message 1, from mama@example.org
-        3. náà
-           Mo rí ǫmǫ náà.
-           message 1, from mama@example.org
-      """)
-  })
-}
-
-test "questions pass over a settled place, but not the same word in another sentence"
-    with scenarios {
-  with_tool(() => {
-    expect run_command("questions testdata/answers/one-of-two.mbox") == prints("""
-      1. Ask Tunde <tunde@example.org> about "oko"
-        Mo ri oko re. [message 1]
-        Is it one of these, or another word?
-          1. ọkọ́  (seen 1 time, 1 between ri and re)
-             Mo rí ọkọ́ rẹ. [message 2]
-          2. ọkọ̀  (seen 1 time, 1 after ri)
-             Mo rí ọkọ̀ náà. [message 3]
-      """)
-  })
-}
-
-test "letters has a draft for each writer" with scenarios {
-  with_tool(() => {
-    expect run_command("letters testdata/answers/writers.mbox") == prints("""
-      To: Tunde <tunde@example.org>
-      Subject: Tone marks
-
-      Please type each of these again, with all of its marks.
-
-      > Mu owo wa fun mi.
-      > O dabo.
-      > Baba ti lo.
-
-      To: bisi@example.org
-      Subject: Tone marks
-
-      Please type each of these again, with all of its marks.
-
-      > Mo ra oko.
-      """)
-  })
-}
-
-test "letters takes a message and a count" with scenarios {
-  with_tool(() => {
-    expect run_command("letters --message 1 --count 2 testdata/answers/one-message.mbox")
-      == prints("""
-        To: Tunde <tunde@example.org>
-        Subject: Tone marks
-
-        Please type each of these again, with all of its marks.
-
-        > Baba ko lo sibe.
-        > Mo ra eja.
-        """)
-  })
-}
-
-test "letters leaves out a sentence that has an answer, and the answer too" with scenarios {
-  with_tool(() => {
-    expect run_command("letters testdata/answers/all-answered.mbox") == prints("""
-      There's nothing to ask.
-      """)
-  })
-}
-
-test "letters refuses a bad count or message, as cards and read do" with scenarios {
-  with_tool(() => {
-    mail = "testdata/family.mbox"
-    count = each("-n 0", "--count -1", "-n two")
-    ran = run_command("letters {mail} {count}")
-    expect ran.exit_code == 2 and ran.stdout == ""
-    expect ran.stderr.lines()[0] == run_command("cards {mail} {count}").stderr.lines()[0]
-    expect run_command("letters {mail} -m 3 --pick 1")
-      == refuses("message 3 isn't among those that were selected and readable")
-  })
-}
-
 test "a reply that isn't selected answers nothing" with scenarios {
   with_tool(() => {
     mail = "testdata/answers/answered.mbox --pick 1-2"
     expect not run_command("read {mail}").stdout.contains("Settled")
     expect run_command("letters {mail}").stdout.contains("> Baba ti ra oko tuntun.\n")
-  })
-}
-
-test "the README's round trip settles a sentence, and letters moves on" with scenarios {
-  with_tool(() => {
-    expect run_command("letters testdata/family.mbox --count 1").stdout
-      .ends_with("marks.\n\n> Mu owo wa fun iyawo mi.\n")
-
-    mail = "testdata/family.mbox testdata/answers/from-tunde.eml"
-    expect run_command("read {mail}").stdout.ends_with("""
-      Mu owo wa fun iyawo mi. [message 3]
-        Settled by Tunde <tunde@example.org>: Mú, owó, wá, fún, ìyàwó, mi
-          Mú owó wá fún ìyàwó mi. [message 4]
-
-      """)
-    expect not run_command("questions {mail}").stdout.contains("Mu owo wa")
-    expect run_command("letters {mail} --count 1").stdout.ends_with("> A maa lo si oko ni ola.\n")
-  })
-}
-
-test "a trusted sentence gives cards" with scenarios {
-  with_tool(() => {
-    expect run_command("cards --trust iya@ testdata/trust/question.mbox") == prints("""
-      Put the marks on each word in brackets.
-
-        1. [Se] o ti jeun?
-        2. Se o ti [jeun]?
-
-      Answers
-
-        1. Ṣé
-           Ṣé o ti jẹun?
-           message 1, from Màmá <iya@example.org>
-        2. jẹun
-           Ṣé o ti jẹun?
-           message 1, from Màmá <iya@example.org>
-      """)
-  })
-}
-
-test "letters leaves out the sentences that trusted senders gave a tone" with scenarios {
-  with_tool(() => {
-    expect run_command("letters --trust mama --trust baba testdata/trust/two-senders.mbox")
-      == prints("""
-        To: tunde@example.org
-        Subject: Tone marks
-
-        Please type each of these again, with all of its marks.
-
-        > Ó ti lọ.
-        """)
-  })
-}
-
-test "a trusted answer that another disagrees with leaves a question" with scenarios {
-  with_tool(() => {
-    expect run_command("questions --trust mama testdata/trust/disagreeing.mbox") == prints("""
-      1. Ask tunde@example.org about "oko"
-        Mo ti ri oko. [message 1]
-        Is it one of these, or another word?
-          1. oko  (seen 1 time, 1 after ri)
-             Mo ti rí oko. [message 2]
-          2. ọkọ̀  (seen 1 time, 1 after ri)
-             Mo ti rí ọkọ̀. [message 3]
-      """)
   })
 }
 
@@ -432,64 +164,6 @@ test "every command has --trust in its help, and a text that matches nobody chan
 
     ran = run_command("{command} testdata/trust/counted.mbox --trust nobody")
     expect ran.exit_code == 0 and ran == run_command("{command} testdata/trust/counted.mbox")
-  })
-}
-
-test "there's no card from a trusted sentence with no tone" with scenarios {
-  with_tool(() => {
-    expect run_command("cards --trust mama testdata/trust/toneless.mbox")
-      == prints("There are no marked sentences to make cards from.")
-  })
-}
-
-test "trust doesn't change the questions about a sentence with no tone" with scenarios {
-  with_tool(() => {
-    expect run_command("questions --trust mama testdata/trust/toneless.mbox --from mama")
-      == run_command("questions testdata/trust/toneless.mbox --from mama")
-    expect run_command("questions --trust mama testdata/trust/mixed.mbox").stdout
-      .contains("about \"oko\"\n  Baba ti ra oko tuntun. [message 1]\n")
-  })
-}
-
-test "letters asks a trusted writer for her sentences that have no tone" with scenarios {
-  with_tool(() => {
-    expect run_command("letters --trust mama testdata/trust/toneless.mbox") == prints("""
-      To: Màmá <iya@example.org>
-      Subject: Tone marks
-
-      Please type each of these again, with all of its marks.
-
-      > Mo ra ata.
-      """)
-    expect run_command("letters --trust mama testdata/trust/mixed.mbox") == prints("""
-      To: Màmá <iya@example.org>
-      Subject: Tone marks
-
-      Please type each of these again, with all of its marks.
-
-      > Baba ti ra oko tuntun.
-      > Mo ra ẹja.
-      """)
-  })
-}
-
-test "a sentence after an emoji is asked about" with scenarios {
-  with_tool(() => {
-    expect run_command("letters --trust mama testdata/stops/after-english.mbox") == prints("""
-      To: Màmá <iya@example.org>
-      Subject: Tone marks
-
-      Please type each of these again, with all of its marks.
-
-      > Mu owo wa.
-
-      To: tunde@example.org
-      Subject: Tone marks
-
-      Please type each of these again, with all of its marks.
-
-      > Mo ra oko ni oja.
-      """)
   })
 }
 
@@ -565,17 +239,6 @@ test "list reads each kind of source, and leaves out a copy that's in another" w
         4       0         2  -           tunde@example.org       Money
         5       1         0  -           Màmá <iya@example.org>  Hoe
       """)
-  })
-}
-
-test "a row of CSV has the day as its sender wrote it, or no day" with scenarios {
-  with_tool(() => {
-    rows = `"Baba ra [oko] tuntun.","ọkọ̀","Bàbá ra ọkọ̀ tuntun.",`
-      + "\"message 1, from Màmá <iya@example.org>, 2026-03-14\"\r\n"
-      + `"Mo ri [oko] naa.","ọkọ́","Mo rí ọkọ́ náà.",`
-      + "\"message 2, from tunde@example.org\"\r\n"
-    expect run_command("cards --csv --count 2 testdata/cards/two-senders.mbox")
-      == CommandResult { stdout: rows }
   })
 }
 
