@@ -3,7 +3,8 @@ import ./samples { Sample }
 fn deck_of(mail: [Frozen<Sentence>]) -> List<Card> { deck(Index.of(mail)) }
 
 fn cards(bodies: [Str]) -> List<Text> {
-  deck_of(samples.mail(bodies)).map(card => "{card.prompt()} = {card.answer.form().written}")
+  deck_of(samples.sentences_of(bodies))
+    .map(card => "{card.prompt()} = {card.answer.form().written}")
 }
 
 test "each marked word is asked about in its own sentence" {
@@ -44,7 +45,7 @@ test "a word with rival spellings comes first, and a fuller sentence is preferre
 test "a card's answer is the word that its sentence had in the brackets" (
   lines: List<List<Sample>>,
 ) {
-  all = deck_of(samples.generated_mail(lines))
+  all = deck_of(samples.generated_sentences(lines))
   for card in all {
     words = lines[card.answer.sentence.message.number - 1]
     asked =
@@ -95,7 +96,7 @@ test "a prompt is its sentence without the marks, with brackets only around the 
   opening = "Ó tí dé sí ilé wá ní àná"  // This has enough marks for the whole sentence.
   (open, close) = if is_bracketed { ("[", "]!") } else { ("", "") }
   rest = pieces.map(((gap, word)) => gap.written + word.written).join("")
-  sentence = samples.mail(["{open}{opening}{rest}{close}"])[0]
+  sentence = samples.sentences_of(["{open}{opening}{rest}{close}"])[0]
   for asked in 0..pieces.size {
     var shown = ""
     for at, (gap, word) in pieces {

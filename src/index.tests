@@ -1,7 +1,7 @@
 import ./samples { Sample }
 
 fn ranked(body: Str, word: Str, neighbors: Neighbors = Neighbors {}) -> List<Text> {
-  Index.of(samples.mail([body]))
+  Index.of(samples.sentences_of([body]))
     .suggest(Form(word), neighbors)
     .map(each => each.example.form().written)
 }
@@ -45,7 +45,7 @@ test "suggestions match a scan of the mail" (
   previous: Sample?,
   next: Sample?,
 ) {
-  mail = samples.generated_mail(lines)
+  mail = samples.generated_sentences(lines)
   var seen = List<Seen>(), spellings = List<Text>()
   for line, words in lines {
     for at, word in words {

@@ -1,6 +1,6 @@
 // These tests run the real Python on the files in testdata/.
 
-fn opened(source: grants.Readable) -> List<Mail> {
+pub fn opened(source: grants.Readable) -> List<Mail> {
   :ok(contents) = MailReader.read(source) else panic("the mail couldn't be opened")
   contents.mail
 }

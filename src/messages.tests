@@ -1,10 +1,17 @@
 import grants
-import ./mail_reader { MailReader }
+import ./mail_reader { opened }
 
-fn mail(sender: Str, subject: Str) -> Mail { Mail { sender, date: none, subject, body: :text("") } }
+fn empty_mail(sender: Str, subject: Str) -> Mail {
+  Mail { sender, date: none, subject, body: :text("") }
+}
 
 fn selected(selection: Selection, trusted: [Text]) -> List<Message> {
-  all_mail = [mail("Màmá", "Ilé"), mail("Bàbá", "Ilé"), mail("Màmá", "Oko"), mail("Màmá", "Ilé")]
+  all_mail = [
+    empty_mail("Màmá", "Ilé"),
+    empty_mail("Bàbá", "Ilé"),
+    empty_mail("Màmá", "Oko"),
+    empty_mail("Màmá", "Ilé"),
+  ]
   select(all_mail, selection, trusted).messages
 }
 
@@ -79,7 +86,7 @@ test "bad lists of numbers are refused" {
 }
 
 fn message(sender: Str, subject: Str) -> Message {
-  select([mail(sender, subject)], Selection {}).messages[0]
+  select([empty_mail(sender, subject)], Selection {}).messages[0]
 }
 
 test "a writer is the address in the sender's last angle brackets, in any case" {
@@ -108,11 +115,6 @@ test "a sender with no address is the writer as a whole, and no sender is no wri
 test "a reply has the draft's subject in its own, in any case and with any marks" {
   expect message("", each("Tone marks", "RE: TONE MARKS", "Re: tóne màrks again")).is_reply
   expect not message("Tone marks", each("", "Re: News", "Tone mark", "Marks, tone")).is_reply
-}
-
-fn opened(source: grants.Readable) -> List<Mail> {
-  :ok(contents) = MailReader.read(source) else panic("no mail")
-  contents.mail
 }
 
 fn bodies(source: grants.Readable) -> List<Text> {

@@ -1,7 +1,7 @@
 import ./samples { Sample, news, reply }
 
 fn asked(bodies: [Str]) -> List<Text> {
-  mail = samples.mail(bodies)
+  mail = samples.sentences_of(bodies)
   to_ask(Index.of(mail))
     .map(each => "{each.reading.form.written} {each.doubt} {each.places}: {each.sentence.text}")
 }
@@ -45,7 +45,7 @@ test "an unmarked word with no spelling or several is always asked about" (
   lines: List<List<Sample>>,
   word: Sample,
 ) {
-  marked = samples.generated_mail(lines)
+  marked = samples.generated_sentences(lines)
   var spellings = Set<Text>()
   for line, words in lines {
     for at, each in words {
@@ -54,7 +54,7 @@ test "an unmarked word with no spelling or several is always asked about" (
     }
   }
 
-  mail = marked + samples.mail(["mi {word.letters} si"])
+  mail = marked + samples.sentences_of(["mi {word.letters} si"])
   is_asked = to_ask(Index.of(mail)).any(each => each.reading.form.spelling == word.letters)
   expect is_asked or spellings.size == 1
 }

@@ -1,7 +1,7 @@
 import ./samples { news, reply }
 
 test "control characters in the mail aren't printed" {
-  index = Index.of(samples.mail(["Ọkọ̀ dé \u{1b}[2J\u{202e} lánàá."]))
+  index = Index.of(samples.sentences_of(["Ọkọ̀ dé \u{1b}[2J\u{202e} lánàá."]))
   expect possibilities(readings.of_phrase(index, "oko"))
     .contains("Ọkọ̀ dé \u{fffd}[2J\u{fffd} lánàá.")
 }
@@ -9,7 +9,7 @@ test "control characters in the mail aren't printed" {
 test "every spelling is printed with its own sentence, for every word of a phrase" {
   spellings = ["ọkọ̀", "ọkọ́", "ọkọ", "oko", "okó", "òkò", "òko", "ọ̀kọ̀", "ókó", "ọ̀kọ", "ọkọ̌"]
   bodies = spellings.map(spelling => "Ó rí {spelling}.")
-  index = Index.of(samples.mail(bodies.map(body => body[..])))
+  index = Index.of(samples.sentences_of(bodies.map(body => body[..])))
   var expected = "  oko\n"
   for at, spelling in spellings {
     expected.add("    {at + 1}. {spelling}  (seen 1 time)\n")
@@ -20,7 +20,7 @@ test "every spelling is printed with its own sentence, for every word of a phras
 }
 
 test "a question says how often its word is in doubt" {
-  index = Index.of(samples.mail(["Ọkọ̀ dé ní.", "Oko. Oko?"]))
+  index = Index.of(samples.sentences_of(["Ọkọ̀ dé ní.", "Oko. Oko?"]))
   expect question_list(questions.to_ask(index)) == """
     1. Ask Màmá about "Oko" (in doubt in 2 places)
       Oko. [message 2]
@@ -32,7 +32,7 @@ test "a question says how often its word is in doubt" {
 }
 
 test "a card from a message with no date names just its sender" {
-  deck = cards.deck(Index.of(samples.mail(["Mo dé."])))
+  deck = cards.deck(Index.of(samples.sentences_of(["Mo dé."])))
   expect card_sheet(deck).ends_with("\n     Mo dé.\n     message 1, from Màmá\n")
 }
 

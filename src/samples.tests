@@ -1,4 +1,4 @@
-// Makes sentences for the other tests.
+// Makes mail for the other tests, and turns it into sentences.
 import ./mail_reader { Mail }
 import ./messages { Selection }
 import ./sentences { Sentence }
@@ -21,11 +21,11 @@ pub fn received(all_mail: [Mail], trusted: [Text] = []) -> List<Frozen<Sentence>
 }
 
 // Each body is one message.
-pub fn mail(bodies: [Str]) -> List<Frozen<Sentence>> {
+pub fn sentences_of(bodies: [Str]) -> List<Frozen<Sentence>> {
   received(bodies.map(body => news("Màmá", body)))
 }
 
-pub fn trusted_mail(bodies: [Str]) -> List<Frozen<Sentence>> {
+pub fn trusted_sentences_of(bodies: [Str]) -> List<Frozen<Sentence>> {
   received(bodies.map(body => news("Màmá", body)), trusted: ["mama"])
 }
 
@@ -43,7 +43,7 @@ pub table Sample | written: Str             | letters: Str | spelling: Str {
 }
 
 // Each list of words becomes a message of one sentence.
-pub fn generated_mail(lines: [List<Sample>]) -> List<Frozen<Sentence>> {
+pub fn generated_sentences(lines: [List<Sample>]) -> List<Frozen<Sentence>> {
   bodies = lines.map(line => line.map(word => word.written).join(" ") + ".")
-  mail(bodies.map(body => body[..]))
+  sentences_of(bodies.map(body => body[..]))
 }

@@ -1,15 +1,15 @@
 import unicode
 import ./samples { Sample }
 
-fn kinds(body: Str) -> List<Kind> { samples.mail([body]).map(sentence => sentence.kind) }
+fn kinds(body: Str) -> List<Kind> { samples.sentences_of([body]).map(sentence => sentence.kind) }
 
 fn attested(body: Str) -> List<Text> {
-  sentence = samples.mail([body])[0]
+  sentence = samples.sentences_of([body])[0]
   sentence.words.filter(word => sentence.attests(word.form)).map(word => word.form.written)
 }
 
 fn spellings_by_sentence(body: Str) -> List<(Kind, List<Text>)> {
-  samples.mail([body]).map(each => (each.kind, each.words.map(word => word.form.spelling)))
+  samples.sentences_of([body]).map(each => (each.kind, each.words.map(word => word.form.spelling)))
 }
 
 test "one message can have each kind of sentence" {
@@ -67,7 +67,7 @@ test "a message is read the same way in any encoding" (lines: List<List<Sample>>
 }
 
 fn trusted_kinds(body: Str) -> List<Kind> {
-  samples.trusted_mail([body]).map(sentence => sentence.kind)
+  samples.trusted_sentences_of([body]).map(sentence => sentence.kind)
 }
 
 test "a trusted sentence is marked by one tone, even on a name or a foreign word" {
@@ -78,8 +78,8 @@ test "a trusted sentence is marked by one tone, even on a name or a foreign word
 
 test "a trusted sentence with no tone is unmarked, and teaches nothing" {
   toneless = each("Mo ra ata.", "Mo ra ẹja.", "Hi Sam.", "Mo ra à*gbà*do.")
-  sentence =
-    samples.trusted_mail(["{each("", marked_opening)} {toneless}"]).last() else panic("no sentence")
+  sentence = samples.trusted_sentences_of(["{each("", marked_opening)} {toneless}"]).last()
+    else panic("no sentence")
   expect sentence.kind is :unmarked
   expect not sentence.words.any(word => sentence.attests(word.form))
 }
