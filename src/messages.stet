@@ -2,7 +2,7 @@
 import text_search
 import unicode
 import ./garbling
-import ./mail_reader { Mail }
+import ./mail_reader { Body, Mail }
 import ./quoting
 
 // `number` counts from 1 through all of the supplied mail, so a selection doesn't change it.
@@ -91,7 +91,29 @@ spec fn is_readable(mail: Mail) -> Bool {
   mail.body is :text(text) and not garbling.has_garbled_letter(quoting.own_words(text))
 }
 
-// A message that was supplied twice is kept once, so that it isn't counted twice as evidence.
+// Returns the sender's own words, or the reason why they can't be used.
+fn usable_body(mail: Mail) -> Body {
+  :text(text) = mail.body else return mail.body
+  own_words = quoting.own_words(text)
+  if garbling.has_garbled_letter(own_words) { return :unreadable("its marked letters are garbled") }
+  :text(own_words)
+}
+
+fn Message.of(mail: Mail, number: Int, take body: Text, trusted: [Text]) -> Message {
+  Message {
+    number,
+    sender: mail.sender,
+    date: mail.date,
+    subject: mail.subject,
+    body,
+    writer: writer_of(mail.sender),
+    is_reply: mentions_any(mail.subject, [draft_subject]),
+    is_trusted: mentions_any(mail.sender, trusted),
+  }
+}
+
+// A message that was supplied twice is kept once, so that it isn't counted twice as evidence. An
+// unreadable one is never kept, so each of its copies is reported.
 // `trusted` has parts of senders, and selects nothing.
 pub fn select(all_mail: [Mail], selection: Selection, trusted: [Text] = []) -> Selected {
   // Each message is one that was asked for, under its own number.
@@ -127,38 +149,24 @@ pub fn select(all_mail: [Mail], selection: Selection, trusted: [Text] = []) -> S
   // None is counted twice.
   claim result.messages.all_distinct(message => all_mail[message.number - 1])
 
-  var selected = Selected {}, seen = Set<Mail>()
+  var selected = Selected {}, kept_mail = Set<Mail>()
   for at, mail in all_mail {
     invariant every kept in selected.messages {
-      1 <= kept.number <= at and seen.has(all_mail[kept.number - 1])
+      1 <= kept.number <= at and kept_mail.has(all_mail[kept.number - 1])
     }
 
-    invariant every known in seen {
-      any kept in selected.messages { is_copy(all_mail[kept.number - 1], known) }
+    invariant every known in kept_mail {
+      is_readable(known)
+        and any kept in selected.messages { is_copy(all_mail[kept.number - 1], known) }
     }
 
     number = at + 1
-    if not selection.includes(number, mail) { continue }
+    if not selection.includes(number, mail) or kept_mail.has(mail) { continue }
 
-    match mail.body {
-      :text(text) => if not seen.has(mail) {
-        body = quoting.own_words(text)
-        if garbling.has_garbled_letter(body) {
-          selected.unreadable.push(Unreadable { number, reason: "its marked letters are garbled" })
-          continue
-        }
-
-        _ = seen.add(mail)
-        selected.messages.push(Message {
-          number,
-          sender: mail.sender,
-          date: mail.date,
-          subject: mail.subject,
-          body,
-          writer: writer_of(mail.sender),
-          is_reply: mentions_any(mail.subject, [draft_subject]),
-          is_trusted: mentions_any(mail.sender, trusted),
-        })
+    match usable_body(mail) {
+      :text(body) => {
+        _ = kept_mail.add(mail)
+        selected.messages.push(Message.of(mail, number, body, trusted))
       }
       :unreadable(reason) => selected.unreadable.push(Unreadable { number, reason })
     }

@@ -37,6 +37,13 @@ test "a message that differs from another in any way isn't a copy" {
   expect select([first, second, first], Selection {}).messages.map(each => each.number) == [1, 2]
 }
 
+test "each copy of a garbled or damaged message is reported" {
+  body: Body = each(:text("Mo ti dÃ©."), :unreadable("it's cut short"))
+  mail = Mail { ..empty_mail("Màmá", "Ilé"), body }
+  found = select([mail, mail], Selection {})
+  expect found.messages.is_empty() and found.unreadable.map(each => each.number) == [1, 2]
+}
+
 test "a filter looks only at its own header, and a range includes both of its ends" {
   expect numbers(Selection { senders: ["ile"] }).is_empty()
   expect numbers(Selection { subjects: ["mama"] }).is_empty()
