@@ -28,7 +28,7 @@ test "a word with a tone isn't asked about, even in an unmarked sentence" {
   expect asked(["Fe ra ọkọ̀."]) == ["Fe no_spelling 1: Fe ra ọkọ̀.", "ra no_spelling 1: Fe ra ọkọ̀."]
 }
 
-test "a word with one spelling is settled by either neighbor" {
+test "a word with one spelling is confirmed by either neighbor" {
   expect asked(["Bàbá rà.", "Baba ra."]).is_empty()
 }
 

@@ -21,7 +21,8 @@ pub spec fn Reading.is_true_to(self, index: Index) -> Bool {
     and (if index.has_several_spellings_for(@form) { @suggestions.size > 1 })
 }
 
-// Underdots alone don't settle a word. This doesn't call `leaves_open`, so that it checks it.
+// A word with underdots alone is still unmarked. This doesn't call `leaves_open`, so that it checks
+// it.
 pub spec fn is_unmarked(sentence: Sentence, word: Word) -> Bool {
   sentence.kind is :unmarked and not word.form.has_tone
 }

@@ -139,7 +139,7 @@ pub fn card_csv(deck: [Card]) -> Text {
   writer.take_text()
 }
 
-table wording(doubt: Doubt) -> Str {
+table question_text(doubt: Doubt) -> Str {
   :several_spellings => "Is it one of these, or another word?"
   :no_spelling       => "How is it marked, and what does it mean?"
   :unconfirmed       => "Is it this, or another word?"
@@ -158,7 +158,7 @@ pub fn question_list(questions: [Question]) -> Text {
     entries.push(
       line("{at + 1}. Ask {sentence.message.sender} about \"{word}\"{more}")
         + line("  {quotation(sentence)}")
-        + line("  {wording(question.doubt)}")
+        + line("  {question_text(question.doubt)}")
         + suggestion_lines(question.reading.suggestions)
     )
   }

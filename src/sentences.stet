@@ -156,16 +156,16 @@ pub fn Analyzer.sentences(edit self, message: Frozen<Message>) -> List<Frozen<Se
   claim result.map(sentence => sentence.text) == sentence_splitting.sentences(message.body)
   claim every sentence in result { sentence.message == message }
 
-  var drafts = List<(Text, List<Word>)>(), whole = Census {}
+  var unjudged = List<(Text, List<Word>)>(), whole = Census {}
   for text in sentence_splitting.sentences(message.body) {
     words = @words(text)
     census = Census.of(words)
     if census.is_yoruba() { whole.add(census) }
-    drafts.push((text, words))
+    unjudged.push((text, words))
   }
 
   var sentences = List<Frozen<Sentence>>()
-  for (text, words) in take drafts {
+  for (text, words) in take unjudged {
     kind = kind_of(words, whole, message.is_trusted)
     sentences.push(Frozen.of(Sentence { message, text, words, kind }))
   }
