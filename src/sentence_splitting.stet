@@ -1,6 +1,8 @@
 // Finds where a message's sentences end.
 import unicode
-import ./tokens { attaches_to_letter, is_address, is_letter_or_digit, starts_with_sign }
+import ./tokens {
+  attaches_to_letter, continues_word, is_address, is_letter_or_digit, starts_with_sign,
+}
 
 // Mailers wrap at 70 to 78 bytes, which may be only 50 characters of marked text. A line that's
 // shorter than this was ended on purpose.
@@ -20,10 +22,7 @@ fn without_leading_signs(text: Str) -> Str {
 data Stop { before: Str, char: Char, signs: Str, after: Str }
 
 fn Stop.is_in_title(self) -> Bool {
-  word = unicode.split_suffix_where(
-    @before,
-    char => is_letter_or_digit(char) or attaches_to_letter(char),
-  ).1
+  word = unicode.split_suffix_where(@before, continues_word).1
   unicode.trim_where(word, unicode.is_default_ignorable) is "Mr" | "Mrs" | "Ms" | "Dr" | "Prof"
     and @char == '.'
     and not @signs.chars.any(is_stop)

@@ -20,6 +20,8 @@ pub fn attaches_to_letter(char: Char) -> Bool {
   unicode.category(char) is :nonspacing_mark or unicode.is_default_ignorable(char)
 }
 
+pub fn continues_word(char: Char) -> Bool { is_letter_or_digit(char) or attaches_to_letter(char) }
+
 // A sign is anything but a letter, a digit or a visible mark. Unicode counts ℹ and a keycap's digit
 // among those, but they're emoji.
 pub fn starts_with_sign(text: Str) -> Bool {

@@ -4,7 +4,9 @@
 // of them, and `is_skipped_word` has the reasons to skip just one.
 import unicode
 import ./forms
-import ./tokens { attaches_to_letter, is_address, is_letter_or_digit, starts_with_sign }
+import ./tokens {
+  attaches_to_letter, continues_word, is_address, is_letter_or_digit, starts_with_sign,
+}
 
 // Byte offsets in a sentence.
 pub data Span { start: Size, end: Size }
@@ -37,8 +39,6 @@ fn token_words(token: Str, offset: Size) -> List<Span> {
     rest = rest[word.size..]
   }
 }
-
-fn continues_word(char: Char) -> Bool { is_letter_or_digit(char) or attaches_to_letter(char) }
 
 // Returns the word that `text` begins with. An apostrophe stays inside a word, since in "n'ílé",
 // from "ní ilé", the first tone isn't that of "ilé".
