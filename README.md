@@ -118,6 +118,8 @@ it. The limits that you'll meet most come first. You get no warning of one unles
 - **Any word with a tone is taught,** even the rejected `òkò` of "Not òkò but ọkọ̀", or the French "à".
 - **English can pass for Yoruba.** "Hi Sam" is asked about, and in a marked letter "We ate àmàlà." teaches
   `We` and `ate`. Unmarked Yoruba in an English sentence isn't asked about.
+- **Trust can reach too far.** `--trust mama` also trusts Mamadou. An empty TEXT trusts everyone, and a
+  single space trusts every sender that has one.
 
 ### Where sentences end
 When two sentences run together, one with no tone can pass for part of a marked one.
@@ -156,7 +158,7 @@ Quotes are left out, since they may hold your own attempts, but they're told by 
 - **A word can be settled wrongly.** Numbers needn't match, so "Mo rí ọkọ̀ 3." settles "Mo ri oko 2." And
   if the writer's own answer has just the underdots of "ọkọ", someone else's can settle it as `òkò`.
 - **A draft can be misaddressed.** Everyone who writes through one mailing list's address is taken for one
-  writer. A name with a comma may lack its quotes, so "To: Adé, Bísí <b@x.org>" reads as two recipients.
+  writer. A name with a comma may lack its quotes, so `To: Adé, Bísí <b@x.org>` reads as two recipients.
 
 ### Mistyped, lost and garbled letters
 - **A late tone, which is typed after its vowel, is never guessed.** A word such as ``ọkọ` `` or `ọkọ´` is
